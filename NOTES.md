@@ -1,0 +1,20 @@
+# Notes
+
+## Open questions about the spec
+- **How does a featured picture get "more room" among rows of "nearly equal height"?** A picture keeps its proportions and sits in one row, so it can only grow if its row does. A row with a featured picture therefore aims at a taller target, and its neighbors grow with it. That's an aim and not a promise: a featured panorama can't be wider than the container.
+- **What does "stray least overall" measure?** Here, ratios and not pixels, so that half the target is as bad as double. With squared pixels, one row of a thousand specks would cost less than a few hundred good rows.
+- **What is "within a pixel"?** Here, that moving one side of the rectangle by at most a pixel would make its proportions exact. It can't always be the width: a 10:1 panorama alone in 1005 pixels is 100 or 101 high, and so 5 pixels from its exact width.
+
+## Rules that must always hold
+1. Every full row, gaps included, is exactly as wide as the container.
+2. Every picture appears once, in the order that I gave, and none overlaps another or leaves the container.
+3. No picture is stretched or squashed by more than a pixel, or shrunk to nothing.
+4. Pictures that I marked as belonging together share a row.
+5. The last row is never blown up to fill, and I'm told truthfully whether it was left short.
+6. No other row breaks would stray less from the target, which is taller for a row with a featured picture.
+7. My gallery is only refused if it can't be laid out.
+
+## Other rules
+- Of two sets of breaks that stray equally, the one whose later rows hold fewer pictures wins.
+- A mark that keeps the last picture with the next one is ignored, so that any page of a longer gallery can be laid out.
+- An empty gallery has no rectangles, a height of 0 and no short row.
