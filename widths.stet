@@ -1,0 +1,51 @@
+// How wide a picture may be drawn at a given height.
+
+must not panic
+
+import ./justified { Picture, max_pixels }
+import ./rules { keeps_proportions }
+
+// Stands for every width that no container could hold, so that a row's widths can be added up.
+const too_wide = max_pixels + 1
+
+pub type Width = Int where 1 <= it <= too_wide
+pub type Height = Int where it >= 1
+
+// The ways to turn a picture's exact width into whole pixels, from narrowest to widest. The first
+// and last are as far as it can go and still be within a pixel of its proportions.
+pub type Rounding = narrowest | nearest | up | widest
+
+pub fn width_at(picture: Picture, height: Height, rounding: Rounding) -> Width {
+  // These are in units of 1 / picture.height of a pixel.
+  exact = i128(picture.width) * height
+  tolerance = max(picture.width, picture.height)
+  almost_one = picture.height - 1
+  biased = match rounding {
+    :narrowest => exact - tolerance + almost_one
+    :nearest => exact + picture.height / 2
+    :up => exact + almost_one
+    :widest => exact + tolerance
+  }
+
+  Int((biased / picture.height).clamp(1, too_wide))
+}
+
+pub proof fn roundings_are_in_order(picture: Picture, height: Height) {
+  claim width_at(picture, height, :narrowest) <= width_at(picture, height, :nearest)
+  claim width_at(picture, height, :nearest) <= width_at(picture, height, :up)
+  claim width_at(picture, height, :up) <= width_at(picture, height, :widest)
+}
+
+pub proof fn allowed_widths_keep_proportions(picture: Picture, width: Int, height: Height) {
+  require width_at(picture, height, :narrowest) <= width <= width_at(picture, height, :widest)
+  require width <= max_pixels
+  claim keeps_proportions(picture, width, height)
+}
+
+// With the next lemma, this is why a row can be any width that gives each picture a pixel.
+pub proof fn no_width_is_skipped(picture: Picture, height: Height) {
+  require height < Int.max_value()
+  claim width_at(picture, height + 1, :narrowest) <= width_at(picture, height, :widest)
+}
+
+pub proof fn one_pixel_is_allowed(picture: Picture) { claim width_at(picture, 1, :narrowest) == 1 }
