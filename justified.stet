@@ -9,3 +9,5 @@ pub type Pixels = Int where 1 <= it <= max_pixels
 
 // Only the ratio of the sides matters, so 3 by 2 is as good as 6000 by 4000.
 pub data Picture { width: Pixels, height: Pixels }
+
+pub fn Picture.aspect_ratio(self) -> F64 { F64(@width) / F64(@height) }

@@ -14,17 +14,22 @@ pub fn share_out(total: Pixels, lower: [Width], upper: [Width]) -> List<Int> {
   claim result.size == lower.size and result.sum() == total
   claim every i in 0..lower.size { lower[i] <= result[i] <= upper[i] }
 
-  var shares = List<Int>(), spare = total - lower.sum(), slack = upper.sum() - lower.sum()
+  spare = total - lower.sum()
+  slack = upper.sum() - lower.sum()
+
+  // It's the running total that's rounded, so the errors don't add up.
+  var shares = List<Int>(), slack_so_far = 0, given = 0
   for at, least in lower {
-    invariant shares.size == at and shares.sum() + lower[at..].sum() + spare == total
-    invariant 0 <= spare <= slack and slack == upper[at..].sum() - lower[at..].sum()
+    invariant shares.size == at and shares.sum() == lower[..at].sum() + given
+    invariant 0 <= slack_so_far <= slack and slack_so_far == upper[..at].sum() - lower[..at].sum()
+    invariant given == portion(spare, slack_so_far, slack)
     invariant every i in 0..at { lower[i] <= shares[i] <= upper[i] }
 
-    own_slack = upper[at] - least
-    extra = portion(spare, own_slack, slack)
-    shares.push(least + extra)
-    spare -= extra
-    slack -= own_slack
+    proof portion_grows_slowly(spare, slack_so_far, upper[at] - least, slack)
+    slack_so_far += upper[at] - least
+    due = portion(spare, slack_so_far, slack)
+    shares.push(least + (due - given))
+    given = due
   }
 
   shares
@@ -33,7 +38,14 @@ pub fn share_out(total: Pixels, lower: [Width], upper: [Width]) -> List<Int> {
 // Returns part / whole of the amount, to the nearest whole number.
 fn portion(amount: Int, part: Int, whole: Int) -> Int {
   proved require 0 <= amount <= whole and 0 <= part <= whole
-  claim 0 <= result <= part and 0 <= amount - result <= whole - part
+  claim 0 <= result <= amount
+  claim if part == 0 { result == 0 }
+  claim if part == whole { result == amount }
 
   if whole == 0 { 0 } else { Int((i128(amount) * part + whole / 2) / whole) }
+}
+
+proof fn portion_grows_slowly(amount: Int, part: Int, more: Int, whole: Int) {
+  require 0 <= amount <= whole and 0 <= part <= part + more <= whole
+  claim 0 <= portion(amount, part + more, whole) - portion(amount, part, whole) <= more
 }

@@ -6,5 +6,5 @@ test "each share goes the same fraction of the way to its upper limit" {
 
 test "spare pixels are spread along the row, and not heaped at one end" {
   expect share_out(62, [10, 10, 10, 10, 10, 10], [11, 11, 11, 11, 11, 11])
-    == [10, 10, 11, 10, 11, 10]
+    == [10, 11, 10, 10, 11, 10]
 }

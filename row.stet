@@ -1,0 +1,91 @@
+// Scales one row of pictures, and rounds it to pixels.
+
+must not panic
+
+import ./justified { Picture, Pixels, max_pixels }
+import ./rules { keeps_proportions }
+import ./shares { share_out }
+import ./widths { Height, Rounding, width_at }
+
+pub data Row { height: Height, widths: List<Int> }
+
+// Whether the row shows each of these pictures in its own proportions.
+pub spec fn Row.shows(self, pictures: [Picture]) -> Bool {
+  @widths.size == pictures.size and every i in 0..pictures.size {
+    @widths[i] >= 1 and keeps_proportions(pictures[i], @widths[i], @height)
+  }
+}
+
+// Scales the pictures to fill the room, which is the container's width less the gaps.
+pub fn full_row(pictures: [Picture], room: Pixels) -> Row {
+  proved require 1 <= pictures.size <= room
+  claim result.shows(pictures) and result.widths.sum() == room
+
+  // At this height, the first picture would fill the room by itself.
+  max_height = room * pictures[0].height
+  prove width_at(pictures[0], max_height, :widest) >= room
+  fill(pictures, room, max_height)
+}
+
+fn fill(pictures: [Picture], room: Pixels, max_height: Height) -> Row {
+  proved require pictures.size <= room <= width_sum(pictures, max_height, :widest)
+  claim result.shows(pictures) and result.widths.sum() == room and result.height <= max_height
+
+  height = filling_height(pictures, room, max_height)
+  nearest = pictures.map(picture => width_at(picture, height, :nearest))
+  shares = if nearest.sum() <= room {
+    share_out(room, nearest, pictures.map(picture => width_at(picture, height, :widest)))
+  } else {
+    share_out(room, pictures.map(picture => width_at(picture, height, :narrowest)), nearest)
+  }
+
+  Row { height, widths: shares }
+}
+
+// Returns the whole height nearest to the exact one at which the pictures can fill the room, with
+// none of them more than a pixel out of proportion.
+fn filling_height(pictures: [Picture], room: Pixels, max_height: Height) -> Height {
+  proved require pictures.size <= room <= width_sum(pictures, max_height, :widest)
+  claim can_fill(pictures, room, result) and result <= max_height
+
+  exact = F64(room) / pictures.sum(picture => picture.aspect_ratio())
+  rounded = exact.round().to_int_clamped(1, max_height)
+  if can_fill(pictures, room, rounded) { return rounded }
+
+  // The widths may all have been rounded the same way, or slivers may have been given a whole
+  // pixel.
+  var low: Height = 1, high = max_height
+  while low < high {
+    invariant low <= high <= max_height
+    invariant width_sum(pictures, low, :narrowest) <= room <= width_sum(pictures, high, :widest)
+
+    middle = low + (high - low) / 2
+    is_too_low = if middle < rounded {
+      total_width(pictures, middle + 1, :narrowest) <= room
+    } else {
+      total_width(pictures, middle, :widest) < room
+    }
+
+    prove width_sum(pictures, middle + 1, :narrowest) <= width_sum(pictures, middle, :widest)
+    if is_too_low { low = middle + 1 } else { high = middle }
+  }
+
+  low
+}
+
+fn can_fill(pictures: [Picture], room: Pixels, height: Height) -> Bool {
+  proved require pictures.size <= max_pixels
+
+  total_width(pictures, height, :narrowest) <= room <= total_width(pictures, height, :widest)
+}
+
+fn total_width(pictures: [Picture], height: Height, rounding: Rounding) -> Int {
+  proved require pictures.size <= max_pixels
+  claim result == width_sum(pictures, height, rounding)
+
+  pictures.sum(picture => Int(width_at(picture, height, rounding)))
+}
+
+spec fn width_sum(pictures: [Picture], height: Height, rounding: Rounding) -> Int {
+  pictures.sum(picture => Int(width_at(picture, height, rounding)))
+}
