@@ -15,6 +15,6 @@
 7. My gallery is only refused if it can't be laid out.
 
 ## Other rules
-- Of two sets of breaks that stray equally, the one whose later rows hold fewer pictures wins.
+- Of two sets of breaks that stray equally, the one whose earlier rows hold fewer pictures wins.
 - A mark that keeps the last picture with the next one is ignored, so that any page of a longer gallery can be laid out.
 - An empty gallery has no rectangles, a height of 0 and no short row.

@@ -1,0 +1,94 @@
+import random
+
+const square = Picture { width: 1, height: 1 }
+
+fn row_ends(pictures: [Picture], options: Options) -> List<Int> {
+  plans = plan_rows(pictures, options)
+  var ends = List<Int>(), start = 0
+  while start < pictures.size {
+    start = plans[start].row_end
+    ends.push(start)
+  }
+
+  ends
+}
+
+test "rows that can be exactly on target are" {
+  options = Options { width: 320, row_height: 100, gap: 10 }
+  expect row_ends(List.filled(8, square), options) == [3, 6, 8]
+}
+
+test "an early row strays a little to save a later one from straying a lot" {
+  // Four squares would be a perfect first row, but would leave the fifth tiny beside the panorama.
+  pictures = List.filled(5, square) + [Picture { width: 6, height: 1 }]
+  expect row_ends(pictures, Options { width: 400, row_height: 100 }) == [5, 6]
+}
+
+test "a long gallery isn't crammed into one row to save on the number of rows" {
+  ends = row_ends(List.filled(1000, square), Options { width: 1000, row_height: 400 })
+  expect ends.size == 334
+}
+
+// The model. It works out how far some breaks stray from README.md's words, or returns none if they
+// aren't allowed.
+fn model_row_cost(row: [Picture], options: Options, is_last: Bool) -> F64? {
+  room = options.width - (row.size - 1) * options.gap
+  if room < row.size { return none }
+  height = F64(room) / row.sum(picture => F64(picture.width) / F64(picture.height))
+  target = F64(options.row_height)
+  if is_last and height >= target { 0.0 } else { height / target + target / height - 2.0 }
+}
+
+fn model_cost(pictures: [Picture], options: Options, ends: [Int]) -> F64? {
+  var total = 0.0, start = 0
+  for end in ends {
+    total += try model_row_cost(pictures[start..end], options, end == pictures.size)
+    start = end
+  }
+
+  total
+}
+
+// Tries every set of breaks, and returns the cost of the best.
+fn least_cost(pictures: [Picture], options: Options) -> F64? {
+  var costs = List<F64>()
+  for mask in 0..1 << (pictures.size - 1) {
+    var ends = List<Int>()
+    for end in 1..pictures.size {
+      if (mask >> (end - 1)) & 1 == 1 { ends.push(end) }
+    }
+
+    if model_cost(pictures, options, ends + [pictures.size]) is some(cost) { costs.push(cost) }
+  }
+
+  costs.min_by(cost => cost)
+}
+
+fn expect_least_cost(pictures: [Picture], options: Options) {
+  least = least_cost(pictures, options) else panic("a picture in each row is always allowed")
+  chosen = model_cost(pictures, options, row_ends(pictures, options)) else panic("bad breaks")
+  expect chosen <= least + 1e-7 + least * 1e-12
+}
+
+fn random_picture(edit rng: random.Rng) -> Picture {
+  longest = if rng.chance(0.2) { 20 } else { 4 }
+  Picture { width: 1 + rng.below(longest), height: 1 + rng.below(4) }
+}
+
+test "no other breaks stray less, in likely galleries" {
+  var rng = random.new(1)
+  for _ in 0..1000 {
+    pictures = List.filled_by(1 + rng.below(10), _ => random_picture(edit rng))
+    options = Options {
+      width: 1 + rng.below(900),
+      row_height: 20 + rng.below(200),
+      gap: rng.below(30),
+    }
+
+    expect_least_cost(pictures, options)
+  }
+}
+
+test "no other breaks stray less, in any gallery" (pictures: List<Picture>, options: Options) {
+  if not pictures.is_empty() { expect_least_cost(pictures.first_items(9), options) }
+}
