@@ -2,6 +2,9 @@
 
 pub module
 
+import ./breaks
+import ./row
+
 // The longest side that a PNG can have.
 pub const max_pixels = 0x7fff_ffff
 
@@ -20,4 +23,54 @@ pub data Options {
   row_height: Pixels,
   // The space between pictures, and between rows. There's none around the edges.
   gap: Gap = 0,
+}
+
+// Where to draw a picture, in pixels from the container's top left corner.
+pub data Rectangle { x: Int, y: Int, width: Int, height: Int }
+
+pub data Layout {
+  // There's one for each picture, in the same order. A row begins wherever x is 0.
+  rectangles: List<Rectangle>,
+  // From the top of the first row to the bottom of the last.
+  height: Int,
+  // Whether the last row stops before the container's right edge.
+  is_last_row_short: Bool,
+}
+
+// The gallery's height doesn't fit in an Int.
+pub data TooTall {}
+
+TooTall is Shown {
+  fn text(self) -> Text { "the gallery would be 2^63 pixels tall or more" }
+}
+
+// Breaks the pictures into the rows that stray least from the target height, and places them.
+pub fn layout(pictures: [Picture], options: Options) -> Layout fails TooTall {
+  plans = breaks.plan_rows(pictures, options)
+  var rectangles = List<Rectangle>(), bottom = 0, is_last_row_short = false
+  while rectangles.size < pictures.size {
+    start = rectangles.size
+    end = plans[start].row_end
+    room = options.width - (end - start - 1) * options.gap
+    scaled = if end < pictures.size {
+      row.full_row(pictures[start..end], room)
+    } else {
+      row.last_row(pictures[start..end], room, options.row_height)
+    }
+
+    top = if start == 0 { 0 } else { bottom.checked_add(options.gap) else fail TooTall {} }
+    bottom = top.checked_add(scaled.height) else fail TooTall {}
+    is_last_row_short = scaled.widths.sum() < room
+    place_row(edit rectangles, scaled, top, options.gap)
+  }
+
+  Layout { rectangles, height: bottom, is_last_row_short }
+}
+
+fn place_row(edit rectangles: List<Rectangle>, scaled: row.Row, top: Int, gap: Gap) {
+  var x = 0
+  for width in scaled.widths {
+    rectangles.push(Rectangle { x, y: top, width, height: scaled.height })
+    x += width + gap
+  }
 }

@@ -27,6 +27,17 @@ pub fn full_row(pictures: [Picture], room: Pixels) -> Row {
   fill(pictures, room, max_height)
 }
 
+// Shrinks the pictures to fill the room if they have to, and otherwise leaves them at the target.
+pub fn last_row(pictures: [Picture], room: Pixels, target: Height) -> Row {
+  proved require 1 <= pictures.size <= room
+  claim result.shows(pictures) and result.widths.sum() <= room and result.height <= target
+  claim if result.widths.sum() < room { result.height == target }
+
+  // Rounding up means that a row which fits exactly can't be left a pixel short.
+  if total_width(pictures, target, :up) >= room { return fill(pictures, room, target) }
+  Row { height: target, widths: pictures.map(picture => Int(width_at(picture, target, :nearest))) }
+}
+
 fn fill(pictures: [Picture], room: Pixels, max_height: Height) -> Row {
   proved require pictures.size <= room <= width_sum(pictures, max_height, :widest)
   claim result.shows(pictures) and result.widths.sum() == room and result.height <= max_height

@@ -29,3 +29,17 @@ test "the most extreme proportions still fill the row" {
   expect full_row(shapes([(max_pixels, 1)]), 100) == Row { height: 1, widths: [100] }
   expect full_row(shapes([(1, max_pixels)]), max_pixels).widths == [max_pixels]
 }
+
+test "a last row is left at the target, however little it lacks" {
+  expect last_row(shapes([(3, 2), (2, 3)]), 435, 200) == Row { height: 200, widths: [300, 133] }
+  expect last_row(shapes([(10, 1)]), 1001, 100) == Row { height: 100, widths: [1000] }
+}
+
+test "a last row that fits exactly is full, though each width rounds down" {
+  expect last_row(shapes([(1, 6), (1, 6), (1, 6)]), 100, 200)
+    == Row { height: 200, widths: [33, 34, 33] }
+}
+
+test "a last row that's too wide is shrunk to fit" {
+  expect last_row(shapes([(3, 2), (3, 2)]), 540, 200) == Row { height: 180, widths: [270, 270] }
+}

@@ -1,0 +1,48 @@
+const square = Picture { width: 1, height: 1 }
+const landscape = Picture { width: 3, height: 2 }
+const portrait = Picture { width: 2, height: 3 }
+
+test "rows are placed under each other, with gaps between but not around them" {
+  gallery = layout([landscape, square, square, landscape, portrait], Options {
+    width: 560,
+    row_height: 200,
+    gap: 10,
+  })
+
+  expect gallery.rectangles == [
+    Rectangle { x: 0, y: 0, width: 330, height: 220 },
+    Rectangle { x: 340, y: 0, width: 220, height: 220 },
+    Rectangle { x: 0, y: 230, width: 220, height: 220 },
+    Rectangle { x: 230, y: 230, width: 330, height: 220 },
+    Rectangle { x: 0, y: 460, width: 133, height: 200 },
+  ]
+
+  expect gallery.height == 660 and gallery.is_last_row_short
+}
+
+test "an empty gallery has no rows" {
+  expect layout([], Options { width: 100, row_height: 50, gap: 10 })
+    == Layout { rectangles: [], height: 0, is_last_row_short: false }
+}
+
+test "a last row that reaches the edge isn't short" {
+  gallery = layout([square, square], Options { width: 210, row_height: 100, gap: 10 })
+  expect gallery.height == 100 and not gallery.is_last_row_short
+}
+
+test "a gap that's wider than the container leaves a picture in each row" {
+  gallery = layout([square, square], Options { width: 50, row_height: 100, gap: 60 })
+  expect gallery.rectangles == [
+    Rectangle { x: 0, y: 0, width: 50, height: 50 },
+    Rectangle { x: 0, y: 110, width: 50, height: 50 },
+  ]
+}
+
+test "a gallery that's too tall to measure is refused" {
+  slivers = List.filled(4, Picture { width: 1, height: max_pixels })
+  expect layout(slivers, Options {
+    width: max_pixels,
+    row_height: 1,
+    gap: max_pixels,
+  }) fails TooTall {}
+}
