@@ -2,7 +2,8 @@
 
 must not panic
 
-import ./justified { Options, Picture }
+import ./justified { GroupTooWide, Options, Picture }
+import ./rules { can_break, fits }
 
 // Costs this close are a tie, so that the noise in a float's last bits doesn't choose the breaks.
 const tie_margin = 1e-9
@@ -12,43 +13,56 @@ const tie_margin = 1e-9
 pub data Plan { row_end: Size, cost: F64 }
 
 // Returns a plan for each start. Following their row ends from 0 gives the rows that stray least.
-pub fn plan_rows(pictures: [Picture], options: Options) -> List<Plan> {
-  claim result.size == pictures.size
-  claim every start in 0..pictures.size { is_row(pictures, options, start, result[start].row_end) }
+// No row begins inside a group, so the plans there are blank.
+pub fn plan_rows(pictures: [Picture], options: Options) -> List<Plan> fails GroupTooWide {
+  claim if succeeds { is_planned_from(pictures, options, result, 0) }
 
   var plans = List.filled(pictures.size, Plan { row_end: 0, cost: 0.0 })
   for start in reverse 0..pictures.size {
-    invariant plans.size == pictures.size
-    invariant every i in start..pictures.size { is_row(pictures, options, i, plans[i].row_end) }
+    invariant is_planned_from(pictures, options, plans, start)
 
+    if start > 0 and pictures[start - 1].keep_with_next { continue }
     plans[start] = best_plan(pictures, options, start, plans)
+      else fail GroupTooWide { first: start }
   }
 
   plans
 }
 
-// Whether pictures[start..end] may be a row. Each picture needs a pixel.
-pub spec fn is_row(pictures: [Picture], options: Options, start: Int, end: Int) -> Bool {
-  start < end <= pictures.size and (end - start) + (end - start - 1) * options.gap <= options.width
+pub spec fn is_planned_from(
+  pictures: [Picture],
+  options: Options,
+  plans: [Plan],
+  from: Size,
+) -> Bool {
+  plans.size == pictures.size and every start in from..pictures.size {
+    if can_break(pictures, start) { is_row(pictures, options, start, plans[start].row_end) }
+  }
 }
 
-// Tries each end for the row that begins at start, given the plans for all later starts.
-fn best_plan(pictures: [Picture], options: Options, start: Size, plans: [Plan]) -> Plan {
+spec fn is_row(pictures: [Picture], options: Options, start: Int, end: Int) -> Bool {
+  start < end <= pictures.size and can_break(pictures, end) and fits(end - start, options)
+}
+
+// Tries each end for the row that begins at start, given the plans for all later starts. Returns
+// none if there's no end at which it fits.
+fn best_plan(pictures: [Picture], options: Options, start: Size, plans: [Plan]) -> Plan? {
   proved require start < pictures.size == plans.size
-  claim is_row(pictures, options, start, result.row_end)
+  claim if result is some(plan) { is_row(pictures, options, start, plan.row_end) }
 
   // The sum of aspect ratios that fills the container at the target height, even with no gaps.
   rowful = F64(options.width) / F64(options.row_height)
-  var best = Plan { row_end: start + 1, cost: F64.infinity() }
+  var best: Plan? = none
   var ratios = 0.0, room: Int = options.width + options.gap, first_rowful: F64? = none
   for at in start..pictures.size {
     invariant room == options.width - (at - start - 1) * options.gap and room >= at - start
-    invariant is_row(pictures, options, start, best.row_end)
+    invariant if best is some(plan) { is_row(pictures, options, start, plan.row_end) }
 
     end = at + 1
     ratios += pictures[at].aspect_ratio()
     room -= options.gap
     if room < end - start { break }
+    if end < pictures.size and pictures[at].keep_with_next { continue }
 
     // A row that can be cut into two rowfuls always strays more than those two do, and so does
     // any longer one. Stopping here keeps the whole search linear in the number of pictures.
@@ -64,7 +78,8 @@ fn best_plan(pictures: [Picture], options: Options, start: Size, plans: [Plan]) 
       0.0  // A last row that's short stays at the target height.
     }
 
-    if cost < best.cost - tie_margin { best = Plan { row_end: end, cost } }
+    if best is some(plan) and plan.cost <= cost + tie_margin { continue }
+    best = Plan { row_end: end, cost }
   }
 
   best

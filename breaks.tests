@@ -33,7 +33,7 @@ test "a long gallery isn't crammed into one row to save on the number of rows" {
 // aren't allowed.
 fn model_row_cost(row: [Picture], options: Options, is_last: Bool) -> F64? {
   room = options.width - (row.size - 1) * options.gap
-  if room < row.size { return none }
+  if room < row.size or (not is_last and row[row.size - 1].keep_with_next) { return none }
   height = F64(room) / row.sum(picture => F64(picture.width) / F64(picture.height))
   target = F64(options.row_height)
   if is_last and height >= target { 0.0 } else { height / target + target / height - 2.0 }
@@ -65,14 +65,22 @@ fn least_cost(pictures: [Picture], options: Options) -> F64? {
 }
 
 fn expect_least_cost(pictures: [Picture], options: Options) {
-  least = least_cost(pictures, options) else panic("a picture in each row is always allowed")
+  least = least_cost(pictures, options) else {
+    expect plan_rows(pictures, options) fails GroupTooWide { .. }
+    return
+  }
+
   chosen = model_cost(pictures, options, row_ends(pictures, options)) else panic("bad breaks")
   expect chosen <= least + 1e-7 + least * 1e-12
 }
 
 fn random_picture(edit rng: random.Rng) -> Picture {
   longest = if rng.chance(0.2) { 20 } else { 4 }
-  Picture { width: 1 + rng.below(longest), height: 1 + rng.below(4) }
+  Picture {
+    width: 1 + rng.below(longest),
+    height: 1 + rng.below(4),
+    keep_with_next: rng.chance(0.2),
+  }
 }
 
 test "no other breaks stray less, in likely galleries" {

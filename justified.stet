@@ -11,8 +11,13 @@ pub const max_pixels = 0x7fff_ffff
 pub type Pixels = Int where 1 <= it <= max_pixels
 pub type Gap = Int where 0 <= it <= max_pixels
 
-// Only the ratio of the sides matters, so 3 by 2 is as good as 6000 by 4000.
-pub data Picture { width: Pixels, height: Pixels }
+pub data Picture {
+  // Only the ratio of the sides matters, so 3 by 2 is as good as 6000 by 4000.
+  width: Pixels,
+  height: Pixels,
+  // Puts this picture in the same row as the next one. Several marks in a run make a larger group.
+  keep_with_next: Bool = false,
+}
 
 pub fn Picture.aspect_ratio(self) -> F64 { F64(@width) / F64(@height) }
 
@@ -37,6 +42,16 @@ pub data Layout {
   is_last_row_short: Bool,
 }
 
+// A group of pictures that belong together is too wide for the container, even at a pixel each.
+// This has the position of the group's first picture, counting from 0.
+pub data GroupTooWide { first: Size }
+
+GroupTooWide is Shown {
+  fn text(self) -> Text {
+    "the group that begins at picture {@first} can't fit in one row, even at a pixel each"
+  }
+}
+
 // The gallery's height doesn't fit in an Int.
 pub data TooTall {}
 
@@ -45,7 +60,7 @@ TooTall is Shown {
 }
 
 // Breaks the pictures into the rows that stray least from the target height, and places them.
-pub fn layout(pictures: [Picture], options: Options) -> Layout fails TooTall {
+pub fn layout(pictures: [Picture], options: Options) -> Layout fails GroupTooWide | TooTall {
   plans = breaks.plan_rows(pictures, options)
   var rectangles = List<Rectangle>(), bottom = 0, is_last_row_short = false
   while rectangles.size < pictures.size {

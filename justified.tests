@@ -46,3 +46,33 @@ test "a gallery that's too tall to measure is refused" {
     gap: max_pixels,
   }) fails TooTall {}
 }
+
+const paired = Picture { ..square, keep_with_next: true }
+
+fn tops(pictures: [Picture], options: Options) -> List<Int> {
+  layout(pictures, options).rectangles.map(rectangle => rectangle.y)
+}
+
+test "a pair shares a row, though the best break would part it" {
+  options = Options { width: 300, row_height: 100 }
+  expect tops([square, square, square, square, square], options) == [0, 0, 0, 100, 100]
+  expect tops([square, square, paired, square, square], options) == [0, 0, 0, 0, 75]
+}
+
+test "a long group is shrunk into one row" {
+  expect tops(List.filled(20, paired), Options { width: 300, row_height: 100 })
+    == List.filled(20, 0)
+}
+
+test "a mark on the last picture is ignored" {
+  options = Options { width: 300, row_height: 100 }
+  expect layout([square, paired], options) == layout([square, square], options)
+}
+
+test "a group is refused only when it can't have a pixel for each picture" {
+  pictures = [square, paired, paired, square, square]
+  expect layout(pictures, Options { width: 23, row_height: 100, gap: 10 }).rectangles[3].x == 22
+  expect layout(pictures, Options { width: 22, row_height: 100, gap: 10 }) fails GroupTooWide {
+    first: 1,
+  }
+}
