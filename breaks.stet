@@ -50,16 +50,17 @@ fn best_plan(pictures: [Picture], options: Options, start: Size, plans: [Plan]) 
   proved require start < pictures.size == plans.size
   claim if result is some(plan) { is_row(pictures, options, start, plan.row_end) }
 
-  // The sum of aspect ratios that fills the container at the target height, even with no gaps.
+  // The sum of aspect ratios that fills the container at the lower target, even with no gaps.
   rowful = F64(options.width) / F64(options.row_height)
-  var best: Plan? = none
-  var ratios = 0.0, room: Int = options.width + options.gap, first_rowful: F64? = none
+  var best: Plan? = none, first_rowful: F64? = none
+  var ratios = 0.0, is_featured = false, room: Int = options.width + options.gap
   for at in start..pictures.size {
     invariant room == options.width - (at - start - 1) * options.gap and room >= at - start
     invariant if best is some(plan) { is_row(pictures, options, start, plan.row_end) }
 
     end = at + 1
     ratios += pictures[at].aspect_ratio()
+    if pictures[at].is_featured { is_featured = true }
     room -= options.gap
     if room < end - start { break }
     if end < pictures.size and pictures[at].keep_with_next { continue }
@@ -69,7 +70,7 @@ fn best_plan(pictures: [Picture], options: Options, start: Size, plans: [Plan]) 
     if first_rowful is some(first) and ratios - first >= rowful { break }
     if first_rowful is none and ratios >= rowful { first_rowful = ratios }
 
-    fullness = ratios * F64(options.row_height) / F64(room)
+    fullness = ratios * F64(options.target(is_featured)) / F64(room)
     cost = if end < pictures.size {
       straying(fullness) + plans[end].cost
     } else if fullness > 1.0 {

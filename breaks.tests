@@ -35,7 +35,11 @@ fn model_row_cost(row: [Picture], options: Options, is_last: Bool) -> F64? {
   room = options.width - (row.size - 1) * options.gap
   if room < row.size or (not is_last and row[row.size - 1].keep_with_next) { return none }
   height = F64(room) / row.sum(picture => F64(picture.width) / F64(picture.height))
-  target = F64(options.row_height)
+  var target = F64(options.row_height)
+  if row.any(picture => picture.is_featured) {
+    target = if options.featured_height is some(given) { F64(given) } else { (target * 1.5).ceil() }
+  }
+
   if is_last and height >= target { 0.0 } else { height / target + target / height - 2.0 }
 }
 
@@ -79,6 +83,7 @@ fn random_picture(edit rng: random.Rng) -> Picture {
   Picture {
     width: 1 + rng.below(longest),
     height: 1 + rng.below(4),
+    is_featured: rng.chance(0.15),
     keep_with_next: rng.chance(0.2),
   }
 }

@@ -15,11 +15,13 @@ pub data Picture {
   // Only the ratio of the sides matters, so 3 by 2 is as good as 6000 by 4000.
   width: Pixels,
   height: Pixels,
+  // Makes this picture's row aim at the featured height.
+  is_featured: Bool = false,
   // Puts this picture in the same row as the next one. Several marks in a run make a larger group.
   keep_with_next: Bool = false,
 }
 
-pub fn Picture.aspect_ratio(self) -> F64 { F64(@width) / F64(@height) }
+internal fn Picture.aspect_ratio(self) -> F64 { F64(@width) / F64(@height) }
 
 pub data Options {
   // The container's width.
@@ -28,6 +30,13 @@ pub data Options {
   row_height: Pixels,
   // The space between pictures, and between rows. There's none around the edges.
   gap: Gap = 0,
+  // The height that a row with a featured picture aims at. The default is half as tall again.
+  featured_height: Pixels? = none,
+} where (featured_height else row_height) >= row_height, "featured_height is below row_height"
+
+// The height that a row aims at.
+internal fn Options.target(self, is_featured: Bool) -> Int {
+  if is_featured { @featured_height else (@row_height * 3).ceil_div(2) } else { @row_height }
 }
 
 // Where to draw a picture, in pixels from the container's top left corner.
@@ -70,7 +79,8 @@ pub fn layout(pictures: [Picture], options: Options) -> Layout fails GroupTooWid
     scaled = if end < pictures.size {
       row.full_row(pictures[start..end], room)
     } else {
-      row.last_row(pictures[start..end], room, options.row_height)
+      is_featured = pictures[start..end].any(picture => picture.is_featured)
+      row.last_row(pictures[start..end], room, options.target(is_featured))
     }
 
     top = if start == 0 { 0 } else { bottom.checked_add(options.gap) else fail TooTall {} }

@@ -76,3 +76,28 @@ test "a group is refused only when it can't have a pixel for each picture" {
     first: 1,
   }
 }
+
+const featured = Picture { ..square, is_featured: true }
+
+fn heights(pictures: [Picture], options: Options) -> List<Int> {
+  layout(pictures, options).rectangles.map(rectangle => rectangle.height)
+}
+
+test "a featured picture's row is half as tall again" {
+  pictures = [square, square, square, featured, square, square, square, square]
+  expect heights(pictures, Options { width: 300, row_height: 100 })
+    == [100, 100, 100, 150, 150, 100, 100, 100]
+}
+
+test "the featured height can be chosen" {
+  expect heights([featured, square, square, square], Options {
+    width: 300,
+    row_height: 100,
+    featured_height: 300,
+  }) == [300, 100, 100, 100]
+}
+
+test "a short last row with a featured picture stays at the featured height" {
+  gallery = layout([square, featured], Options { width: 1000, row_height: 101 })
+  expect gallery.height == 152 and gallery.is_last_row_short
+}
