@@ -2,8 +2,11 @@
 
 pub module
 
+must not panic
+
 import ./breaks
 import ./row
+import ./rules
 
 // The longest side that a PNG can have.
 pub const max_pixels = 0x7fff_ffff
@@ -70,9 +73,38 @@ TooTall is Shown {
 
 // Breaks the pictures into the rows that stray least from the target height, and places them.
 pub fn layout(pictures: [Picture], options: Options) -> Layout fails GroupTooWide | TooTall {
+  claim terminates
+  claim if succeeds { result.rectangles.size == pictures.size }
+  claim if succeeds { rules.keep_their_shapes(pictures, result.rectangles) }
+  claim if succeeds { rules.form_justified_rows(result.rectangles, options) }
+  claim if succeeds { rules.keep_groups(pictures, result.rectangles) }
+  claim if succeeds {
+    rules.are_inside(result.rectangles, options.width, result.height)
+  }
+
+  claim if succeeds { rules.ends_rightly(pictures, options, result) }
+
   plans = breaks.plan_rows(pictures, options)
-  var rectangles = List<Rectangle>(), bottom = 0, is_last_row_short = false
+  var rectangles = List<Rectangle>(), bottom = 0
   while rectangles.size < pictures.size {
+    invariant rectangles.size <= pictures.size and rules.can_break(pictures, rectangles.size)
+    invariant rules.keep_their_shapes(pictures, rectangles)
+    invariant rules.form_justified_rows(rectangles, options)
+    invariant rules.keep_groups(pictures, rectangles)
+    invariant rules.are_inside(rectangles, options.width, bottom)
+    invariant if rectangles.last() is some(last) {
+      last.y + last.height == bottom
+        and (last.x + last.width == options.width or rectangles.size == pictures.size)
+    } else {
+      bottom == 0
+    }
+
+    invariant if rectangles.size == pictures.size {
+      rules.is_not_blown_up(pictures, options, rectangles)
+    }
+
+    decreases pictures.size - rectangles.size
+
     start = rectangles.size
     end = plans[start].row_end
     room = options.width - (end - start - 1) * options.gap
@@ -85,17 +117,9 @@ pub fn layout(pictures: [Picture], options: Options) -> Layout fails GroupTooWid
 
     top = if start == 0 { 0 } else { bottom.checked_add(options.gap) else fail TooTall {} }
     bottom = top.checked_add(scaled.height) else fail TooTall {}
-    is_last_row_short = scaled.widths.sum() < room
-    place_row(edit rectangles, scaled, top, options.gap)
+    rectangles.append(scaled.place(top, options.gap))
   }
 
+  is_last_row_short = rectangles.last() is some(last) and last.x + last.width < options.width
   Layout { rectangles, height: bottom, is_last_row_short }
-}
-
-fn place_row(edit rectangles: List<Rectangle>, scaled: row.Row, top: Int, gap: Gap) {
-  var x = 0
-  for width in scaled.widths {
-    rectangles.push(Rectangle { x, y: top, width, height: scaled.height })
-    x += width + gap
-  }
 }

@@ -2,8 +2,8 @@
 
 must not panic
 
-import ./justified { Picture, Pixels, max_pixels }
-import ./rules { keeps_proportions }
+import ./justified { Gap, Picture, Pixels, Rectangle, max_pixels }
+import ./rules { is_beside, keeps_proportions }
 import ./shares { share_out }
 import ./widths { Height, Rounding, width_at }
 
@@ -15,6 +15,49 @@ pub spec fn Row.shows(self, pictures: [Picture]) -> Bool {
     @widths[i] >= 1 and keeps_proportions(pictures[i], @widths[i], @height)
   }
 }
+
+// Sets the row's pictures side by side, from the container's left edge.
+pub fn Row.place(self, top: Int, gap: Gap) -> List<Rectangle> {
+  proved require @widths.size >= 1 and every width in @widths { width >= 1 }
+  proved require @span(gap) <= max_pixels
+  claim result.size == @widths.size and result[0].x == 0
+  claim every i in 0..result.size {
+    result[i].y == top
+      and result[i].height == @height
+      and result[i].width == @widths[i]
+      and 0 <= result[i].x
+      and result[i].x + result[i].width <= @span(gap)
+  }
+
+  claim every i in 1..result.size { is_beside(result[i - 1], result[i], gap) }
+  claim result[result.size - 1].x + result[result.size - 1].width == @span(gap)
+
+  var rectangles = List<Rectangle>(), x = 0
+  for at, width in @widths {
+    invariant rectangles.size == at and x == @widths[..at].sum() + at * gap and x >= 0
+    invariant if at > 0 {
+      rectangles[0].x == 0 and x == rectangles[at - 1].x + rectangles[at - 1].width + gap
+    }
+
+    invariant every i in 0..at {
+      rectangles[i].y == top
+        and rectangles[i].height == @height
+        and rectangles[i].width == @widths[i]
+        and 0 <= rectangles[i].x
+        and rectangles[i].x + rectangles[i].width <= @span(gap)
+    }
+
+    invariant every i in 1..at { is_beside(rectangles[i - 1], rectangles[i], gap) }
+
+    rectangles.push(Rectangle { x, y: top, width, height: @height })
+    x += width + gap
+  }
+
+  rectangles
+}
+
+// The row's width, gaps included.
+pub spec fn Row.span(self, gap: Int) -> Int { @widths.sum() + (@widths.size - 1) * gap }
 
 // Scales the pictures to fill the room, which is the container's width less the gaps.
 pub fn full_row(pictures: [Picture], room: Pixels) -> Row {

@@ -1,6 +1,6 @@
 // The terms that the package's claims are written in. They call none of the code that they judge.
 
-import ./justified { Options, Picture }
+import ./justified { Layout, Options, Picture, Rectangle }
 
 // Whether moving one side by at most a pixel would make the proportions exact.
 pub spec fn keeps_proportions(picture: Picture, width: Int, height: Int) -> Bool {
@@ -16,4 +16,72 @@ pub spec fn can_break(pictures: [Picture], at: Int) -> Bool {
 // Whether a row has space for this many pictures, at a pixel each.
 pub spec fn fits(count: Int, options: Options) -> Bool {
   count + (count - 1) * options.gap <= options.width
+}
+
+// Whether each rectangle is visible, and has the proportions of the picture at the same position.
+pub spec fn keep_their_shapes(pictures: [Picture], rectangles: [Rectangle]) -> Bool {
+  rectangles.size <= pictures.size and every i, each in rectangles {
+    each.width >= 1 and each.height >= 1 and keeps_proportions(pictures[i], each.width, each.height)
+  }
+}
+
+// Whether the rectangles run from the top left corner in reading order, and only begin a new row
+// once the one above is exactly the container's width.
+pub spec fn form_justified_rows(rectangles: [Rectangle], options: Options) -> Bool {
+  (rectangles.size == 0 or (rectangles[0].x == 0 and rectangles[0].y == 0))
+    and every i in 1..rectangles.size {
+      is_beside(rectangles[i - 1], rectangles[i], options.gap)
+        or begins_next_row(rectangles[i - 1], rectangles[i], options)
+    }
+}
+
+pub spec fn is_beside(before: Rectangle, next: Rectangle, gap: Int) -> Bool {
+  next.x == before.x + before.width + gap and next.y == before.y and next.height == before.height
+}
+
+spec fn begins_next_row(before: Rectangle, next: Rectangle, options: Options) -> Bool {
+  before.x + before.width == options.width
+    and next.x == 0
+    and next.y == before.y + before.height + options.gap
+}
+
+pub spec fn keep_groups(pictures: [Picture], rectangles: [Rectangle]) -> Bool {
+  rectangles.size <= pictures.size and every i in 1..rectangles.size {
+    if pictures[i - 1].keep_with_next { rectangles[i].y == rectangles[i - 1].y }
+  }
+}
+
+pub spec fn are_inside(rectangles: [Rectangle], width: Int, height: Int) -> Bool {
+  every each in rectangles {
+    0 <= each.x and each.x + each.width <= width and 0 <= each.y and each.y + each.height <= height
+  }
+}
+
+// Whether the layout tells the truth about its height and its last row.
+pub spec fn ends_rightly(pictures: [Picture], options: Options, layout: Layout) -> Bool {
+  last = layout.rectangles.last() else return layout.height == 0 and not layout.is_last_row_short
+  layout.height == last.y + last.height
+    and layout.is_last_row_short == (last.x + last.width < options.width)
+    and is_not_blown_up(pictures, options, layout.rectangles)
+}
+
+// Whether the last row is at its target height, or else was shrunk to the container's width.
+pub spec fn is_not_blown_up(
+  pictures: [Picture],
+  options: Options,
+  rectangles: [Rectangle],
+) -> Bool {
+  last = rectangles.last() else return true
+  is_featured = any i in 0..min(pictures.size, rectangles.size) {
+    rectangles[i].y == last.y and pictures[i].is_featured
+  }
+
+  featured_height = if options.featured_height is some(given) {
+    Int(given)
+  } else {
+    options.row_height + (options.row_height + 1) / 2
+  }
+
+  target = if is_featured { featured_height } else { options.row_height }
+  last.height == target or (last.height < target and last.x + last.width == options.width)
 }
