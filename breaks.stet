@@ -3,7 +3,7 @@
 must not panic
 
 import ./justified { GroupTooWide, Options, Picture }
-import ./rules { can_break, fits }
+import ./rules { can_break, fits, is_unfit_group }
 
 // Costs this close are a tie, so that the noise in a float's last bits doesn't choose the breaks.
 const tie_margin = 1e-9
@@ -16,6 +16,7 @@ pub data Plan { row_end: Size, cost: F64 }
 // No row begins inside a group, so the plans there are blank.
 pub fn plan_rows(pictures: [Picture], options: Options) -> List<Plan> fails GroupTooWide {
   claim if succeeds { is_planned_from(pictures, options, result, 0) }
+  claim if fails GroupTooWide { first } { is_unfit_group(pictures, options, first) }
 
   var plans = List.filled(pictures.size, Plan { row_end: 0, cost: 0.0 })
   for start in reverse 0..pictures.size {
@@ -47,7 +48,8 @@ spec fn is_row(pictures: [Picture], options: Options, start: Int, end: Int) -> B
 // Tries each end for the row that begins at start, given the plans for all later starts. Returns
 // none if there's no end at which it fits.
 fn best_plan(pictures: [Picture], options: Options, start: Size, plans: [Plan]) -> Plan? {
-  proved require start < pictures.size == plans.size
+  proved require start < pictures.size == plans.size and can_break(pictures, start)
+  claim if result is none { is_unfit_group(pictures, options, start) }
   claim if result is some(plan) { is_row(pictures, options, start, plan.row_end) }
 
   // The sum of aspect ratios that fills the container at the lower target, even with no gaps.
@@ -56,6 +58,10 @@ fn best_plan(pictures: [Picture], options: Options, start: Size, plans: [Plan]) 
   var ratios = 0.0, is_featured = false, room: Int = options.width + options.gap
   for at in start..pictures.size {
     invariant room == options.width - (at - start - 1) * options.gap and room >= at - start
+    invariant if best is none {
+      first_rowful is none and every i in start + 1..at + 1 { not can_break(pictures, i) }
+    }
+
     invariant if best is some(plan) { is_row(pictures, options, start, plan.row_end) }
 
     end = at + 1

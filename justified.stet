@@ -82,7 +82,10 @@ pub fn layout(pictures: [Picture], options: Options) -> Layout fails GroupTooWid
     rules.are_inside(result.rectangles, options.width, result.height)
   }
 
+  claim if succeeds { rules.never_overlap(result.rectangles) }
   claim if succeeds { rules.ends_rightly(pictures, options, result) }
+  claim if fails GroupTooWide { first } { rules.is_unfit_group(pictures, options, first) }
+  claim if fails TooTall { .. } { rules.height_bound(pictures, options) > 1 << 62 }
 
   plans = breaks.plan_rows(pictures, options)
   var rectangles = List<Rectangle>(), bottom = 0
@@ -91,6 +94,11 @@ pub fn layout(pictures: [Picture], options: Options) -> Layout fails GroupTooWid
     invariant rules.keep_their_shapes(pictures, rectangles)
     invariant rules.form_justified_rows(rectangles, options)
     invariant rules.keep_groups(pictures, rectangles)
+    invariant rules.never_overlap(rectangles)
+    invariant if rectangles.size < pictures.size {
+      bottom <= rules.height_bound(pictures[..rectangles.size], options)
+    }
+
     invariant rules.are_inside(rectangles, options.width, bottom)
     invariant if rectangles.last() is some(last) {
       last.y + last.height == bottom

@@ -3,7 +3,7 @@
 must not panic
 
 import ./justified { Gap, Picture, Pixels, Rectangle, max_pixels }
-import ./rules { is_beside, keeps_proportions }
+import ./rules { is_beside, keeps_proportions, never_overlap }
 import ./shares { share_out }
 import ./widths { Height, Rounding, width_at }
 
@@ -29,6 +29,7 @@ pub fn Row.place(self, top: Int, gap: Gap) -> List<Rectangle> {
       and result[i].x + result[i].width <= @span(gap)
   }
 
+  claim never_overlap(result)
   claim every i in 1..result.size { is_beside(result[i - 1], result[i], gap) }
   claim result[result.size - 1].x + result[result.size - 1].width == @span(gap)
 
@@ -47,6 +48,7 @@ pub fn Row.place(self, top: Int, gap: Gap) -> List<Rectangle> {
         and rectangles[i].x + rectangles[i].width <= @span(gap)
     }
 
+    invariant never_overlap(rectangles) and every each in rectangles { each.x + each.width <= x }
     invariant every i in 1..at { is_beside(rectangles[i - 1], rectangles[i], gap) }
 
     rectangles.push(Rectangle { x, y: top, width, height: @height })
@@ -63,6 +65,7 @@ pub spec fn Row.span(self, gap: Int) -> Int { @widths.sum() + (@widths.size - 1)
 pub fn full_row(pictures: [Picture], room: Pixels) -> Row {
   proved require 1 <= pictures.size <= room
   claim result.shows(pictures) and result.widths.sum() == room
+  claim result.height <= room * pictures[0].height
 
   // At this height, the first picture would fill the room by itself.
   max_height = room * pictures[0].height

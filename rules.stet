@@ -85,3 +85,28 @@ pub spec fn is_not_blown_up(
   target = if is_featured { featured_height } else { options.row_height }
   last.height == target or (last.height < target and last.x + last.width == options.width)
 }
+
+// Whether each rectangle is wholly to the right of, or below, every one that comes before it.
+pub spec fn never_overlap(rectangles: [Rectangle]) -> Bool {
+  every j, later in rectangles {
+    every i in 0..j {
+      rectangles[i].x + rectangles[i].width <= later.x
+        or rectangles[i].y + rectangles[i].height <= later.y
+    }
+  }
+}
+
+// Whether a group begins here that has too many pictures for any row.
+pub spec fn is_unfit_group(pictures: [Picture], options: Options, first: Int) -> Bool {
+  0 <= first < pictures.size
+    and can_break(pictures, first)
+    and every end in first + 1..pictures.size + 1 {
+      if can_break(pictures, end) { not fits(end - first, options) }
+    }
+}
+
+// The most that full rows could add up to: a row for each picture, with each as tall as it would be
+// if its given width were 1.
+pub spec fn height_bound(pictures: [Picture], options: Options) -> Int {
+  pictures.sum(picture => options.width * picture.height + options.gap)
+}
