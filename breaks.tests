@@ -1,13 +1,14 @@
 import random
+import ./justified { layout }
 
 const square = Picture { width: 1, height: 1 }
 
+// Reads the breaks off the finished layout, so these tests also cover how it follows the plans.
 fn row_ends(pictures: [Picture], options: Options) -> List<Int> {
-  plans = plan_rows(pictures, options)
-  var ends = List<Int>(), start = 0
-  while start < pictures.size {
-    start = plans[start].row_end
-    ends.push(start)
+  rectangles = layout(pictures, options).rectangles
+  var ends = List<Int>()
+  for end in 1..=rectangles.size {
+    if end == rectangles.size or rectangles[end].x == 0 { ends.push(end) }
   }
 
   ends
@@ -104,4 +105,39 @@ test "no other breaks stray less, in likely galleries" {
 
 test "no other breaks stray less, in any gallery" (pictures: List<Picture>, options: Options) {
   if not pictures.is_empty() { expect_least_cost(pictures.first_items(9), options) }
+}
+
+// Tries every row, however long, to check that the real search never stops too early.
+fn least_cost_by_rows(pictures: [Picture], options: Options) -> F64 {
+  var least = List.filled(pictures.size + 1, F64.infinity())
+  least[0] = 0.0
+  for end in 1..=pictures.size {
+    for start in 0..end {
+      cost = model_row_cost(pictures[start..end], options, end == pictures.size) else continue
+      least[end] = min(least[end], least[start] + cost)
+    }
+  }
+
+  least[pictures.size]
+}
+
+test "no other breaks stray less, in long galleries" {
+  var rng = random.new(2)
+  for _ in 0..60 {
+    pictures = List.filled_by(100, _ => random_picture(edit rng))
+    options = Options {
+      width: 200 + rng.below(2000),
+      row_height: 20 + rng.below(200),
+      gap: rng.below(20),
+    }
+
+    chosen = model_cost(pictures, options, row_ends(pictures, options)) else panic("bad breaks")
+    expect chosen <= least_cost_by_rows(pictures, options) + 1e-7
+  }
+}
+
+test "of equally good breaks, those with fewer pictures in earlier rows win" {
+  // Rows of 3 and 4 could come in either order before the panorama.
+  pictures = List.filled(7, square) + [Picture { width: 7, height: 2 }]
+  expect row_ends(pictures, Options { width: 350, row_height: 100 }) == [3, 7, 8]
 }

@@ -43,3 +43,21 @@ test "a last row that fits exactly is full, though each width rounds down" {
 test "a last row that's too wide is shrunk to fit" {
   expect last_row(shapes([(3, 2), (3, 2)]), 540, 200) == Row { height: 180, widths: [270, 270] }
 }
+
+type Side = Int where 1 <= it <= 40
+type Room = Int where 20 <= it <= 3000
+
+test "no height that would fill the row is nearer the exact one" (
+  first: (Side, Side),
+  rest: List<(Side, Side)>,
+  room: Room,
+) {
+  pictures = ([first] + rest.first_items(19)).map(((width, height)) => Picture { width, height })
+  exact = F64(room) / pictures.sum(picture => F64(picture.width) / F64(picture.height))
+  height = full_row(pictures, room).height
+  for other in max(1, height - 50)..=height + 50 {
+    if can_fill(pictures, room, other) {
+      expect (F64(height) - exact).abs() <= (F64(other) - exact).abs() + 1e-6
+    }
+  }
+}

@@ -1,0 +1,44 @@
+// Lays out a million pictures as a user of the package would, and checks what a viewer would see.
+
+import justified { Options, Picture }
+import random
+
+const shapes: List<(Int, Int)> = [(3, 2), (3, 2), (4, 3), (16, 9), (1, 1), (2, 3), (3, 4), (9, 16)]
+
+fn random_picture(edit rng: random.Rng) -> Picture {
+  (width, height) = if rng.chance(0.02) { (4, 1) } else { shapes[rng.below(shapes.size)] }
+  Picture { width, height, is_featured: rng.chance(0.02), keep_with_next: rng.chance(0.05) }
+}
+
+fn check(holds: Bool, rule: Str) {
+  if not holds { panic("broken: {rule}") }
+}
+
+fn main() {
+  var rng = random.new(1)
+  pictures = List.filled_by(1_000_000, _ => random_picture(edit rng))
+  options = Options { width: 1600, row_height: 200, gap: 8 }
+  began = Clock.monotonic()
+  gallery = justified.layout(pictures, options)
+  Console.print("{pictures.size} pictures took {Clock.monotonic() - began}")
+
+  var start = 0, rows = 0, near_target = 0
+  for row in gallery.rectangles.chunks_by(rectangle => rectangle.y) {
+    end = start + row.size
+    is_featured = pictures[start..end].any(picture => picture.is_featured)
+    target = if is_featured { 300 } else { 200 }
+    width = row.sum(rectangle => rectangle.width) + (row.size - 1) * options.gap
+    is_short = end == pictures.size and gallery.is_last_row_short
+    check(width == options.width or is_short, "a full row is the container's width")
+    check(end == pictures.size or not pictures[end - 1].keep_with_next, "pairs share a row")
+    check(target / 2 < row[0].height < target * 2, "no row is far from its target")
+
+    rows += 1
+    if (row[0].height - target).abs() * 10 <= target { near_target += 1 }
+    start = end
+  }
+
+  Console.print("{near_target} of {rows} rows are within a tenth of their target")
+  check(start == pictures.size, "every picture is placed")
+  check(near_target * 10 >= rows * 9, "nine rows in ten are within a tenth of their target")
+}
