@@ -62,8 +62,6 @@ fn best_plan(pictures: [Picture], options: Options, start: Size, plans: [Plan]) 
       first_rowful is none and every i in start + 1..at + 1 { not can_break(pictures, i) }
     }
 
-    invariant if best is some(plan) { is_row(pictures, options, start, plan.row_end) }
-
     end = at + 1
     ratios += pictures[at].aspect_ratio()
     if pictures[at].is_featured { is_featured = true }

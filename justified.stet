@@ -91,6 +91,8 @@ pub fn layout(pictures: [Picture], options: Options) -> Layout fails GroupTooWid
   var rectangles = List<Rectangle>(), bottom = 0
   while rectangles.size < pictures.size {
     invariant rectangles.size <= pictures.size and rules.can_break(pictures, rectangles.size)
+
+    // The rows so far are a good layout by themselves.
     invariant rules.keep_their_shapes(pictures, rectangles)
     invariant rules.form_justified_rows(rectangles, options)
     invariant rules.keep_groups(pictures, rectangles)

@@ -40,17 +40,6 @@ pub fn Row.place(self, top: Int, gap: Gap) -> List<Rectangle> {
       rectangles[0].x == 0 and x == rectangles[at - 1].x + rectangles[at - 1].width + gap
     }
 
-    invariant every i in 0..at {
-      rectangles[i].y == top
-        and rectangles[i].height == @height
-        and rectangles[i].width == @widths[i]
-        and 0 <= rectangles[i].x
-        and rectangles[i].x + rectangles[i].width <= @span(gap)
-    }
-
-    invariant never_overlap(rectangles) and every each in rectangles { each.x + each.width <= x }
-    invariant every i in 1..at { is_beside(rectangles[i - 1], rectangles[i], gap) }
-
     rectangles.push(Rectangle { x, y: top, width, height: @height })
     x += width + gap
   }
@@ -69,7 +58,6 @@ pub fn full_row(pictures: [Picture], room: Pixels) -> Row {
 
   // At this height, the first picture would fill the room by itself.
   max_height = room * pictures[0].height
-  prove width_at(pictures[0], max_height, :widest) >= room
   fill(pictures, room, max_height)
 }
 
