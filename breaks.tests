@@ -1,5 +1,5 @@
 import random
-import ./justified { layout }
+import ./justified { TooTall, layout, max_pixels }
 
 const square = Picture { width: 1, height: 1 }
 
@@ -75,8 +75,19 @@ fn expect_least_cost(pictures: [Picture], options: Options) {
     return
   }
 
-  chosen = model_cost(pictures, options, row_ends(pictures, options)) else panic("bad breaks")
+  plans = plan_rows(pictures, options)
+  var ends = List<Int>(), start = 0
+  while start < pictures.size {
+    start = plans[start].row_end
+    ends.push(start)
+  }
+
+  chosen = model_cost(pictures, options, ends) else panic("bad breaks")
   expect chosen <= least + 1e-7 + least * 1e-12
+
+  // A gallery that's too tall to measure has breaks, but no layout to compare them with.
+  placed_ends = row_ends(pictures, options) catch TooTall { .. } { return }
+  expect placed_ends == ends
 }
 
 fn random_picture(edit rng: random.Rng) -> Picture {
@@ -140,4 +151,9 @@ test "of equally good breaks, those with fewer pictures in earlier rows win" {
   // Rows of 3 and 4 could come in either order before the panorama.
   pictures = List.filled(7, square) + [Picture { width: 7, height: 2 }]
   expect row_ends(pictures, Options { width: 350, row_height: 100 }) == [3, 7, 8]
+}
+
+test "no other breaks stray less, even in a gallery that's too tall to lay out" {
+  slivers = List.filled(4, Picture { width: 1, height: max_pixels })
+  expect_least_cost(slivers, Options { width: max_pixels, row_height: 1, gap: max_pixels })
 }
