@@ -3,18 +3,41 @@
 must not panic
 
 import ./justified { GroupTooWide, Options, Picture }
-import ./rules { can_break, fits, is_unfit_group }
+import ./rules { are_rows, can_break, is_row, is_unfit_group, reach }
 
 // Costs this close are a tie, so that the noise in a float's last bits doesn't choose the breaks.
 const tie_margin = 1e-9
 
 // The best way to lay out the pictures from some start onward: where its first row ends, and how
 // far all of its rows stray.
-pub data Plan { row_end: Size, cost: F64 }
+data Plan { row_end: Size, cost: F64 }
 
-// Returns a plan for each start. Following their row ends from 0 gives the rows that stray least.
-// No row begins inside a group, so the plans there are blank.
-pub fn plan_rows(pictures: [Picture], options: Options) -> List<Plan> fails GroupTooWide {
+// Returns where each row ends, for the rows that stray least.
+pub fn choose_row_ends(pictures: [Picture], options: Options) -> List<Int> fails GroupTooWide {
+  claim if succeeds {
+    are_rows(pictures, options, result) and reach(result) == pictures.size
+  }
+
+  claim if fails GroupTooWide { first } { is_unfit_group(pictures, options, first) }
+
+  plans = plan_rows(pictures, options)
+
+  // This visits every plan, and doesn't jump from row to row, so that `stet add` can see it end.
+  var ends = List<Int>(), end = 0
+  for start, plan in plans {
+    invariant are_rows(pictures, options, ends) and end == reach(ends)
+    invariant start <= end <= pictures.size and can_break(pictures, end)
+
+    if start < end { continue }
+    end = plan.row_end
+    ends.push(end)
+  }
+
+  ends
+}
+
+// Returns a plan for each start. No row begins inside a group, so the plans there are blank.
+fn plan_rows(pictures: [Picture], options: Options) -> List<Plan> fails GroupTooWide {
   claim if succeeds { is_planned_from(pictures, options, result, 0) }
   claim if fails GroupTooWide { first } { is_unfit_group(pictures, options, first) }
 
@@ -30,19 +53,10 @@ pub fn plan_rows(pictures: [Picture], options: Options) -> List<Plan> fails Grou
   plans
 }
 
-pub spec fn is_planned_from(
-  pictures: [Picture],
-  options: Options,
-  plans: [Plan],
-  from: Size,
-) -> Bool {
+spec fn is_planned_from(pictures: [Picture], options: Options, plans: [Plan], from: Size) -> Bool {
   plans.size == pictures.size and every start in from..pictures.size {
     if can_break(pictures, start) { is_row(pictures, options, start, plans[start].row_end) }
   }
-}
-
-spec fn is_row(pictures: [Picture], options: Options, start: Int, end: Int) -> Bool {
-  start < end <= pictures.size and can_break(pictures, end) and fits(end - start, options)
 }
 
 // Tries each end for the row that begins at start, given the plans for all later starts. Returns

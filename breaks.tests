@@ -71,17 +71,11 @@ fn least_cost(pictures: [Picture], options: Options) -> F64? {
 
 fn expect_least_cost(pictures: [Picture], options: Options) {
   least = least_cost(pictures, options) else {
-    expect plan_rows(pictures, options) fails GroupTooWide { .. }
+    expect choose_row_ends(pictures, options) fails GroupTooWide { .. }
     return
   }
 
-  plans = plan_rows(pictures, options)
-  var ends = List<Int>(), start = 0
-  while start < pictures.size {
-    start = plans[start].row_end
-    ends.push(start)
-  }
-
+  ends = choose_row_ends(pictures, options)
   chosen = model_cost(pictures, options, ends) else panic("bad breaks")
   expect chosen <= least + 1e-7 + least * 1e-12
 

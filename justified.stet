@@ -87,9 +87,10 @@ pub fn layout(pictures: [Picture], options: Options) -> Layout fails GroupTooWid
   claim if fails GroupTooWide { first } { rules.is_unfit_group(pictures, options, first) }
   claim if fails TooTall { .. } { rules.height_bound(pictures, options) > 1 << 62 }
 
-  plans = breaks.plan_rows(pictures, options)
+  ends = breaks.choose_row_ends(pictures, options)
   var rectangles = List<Rectangle>(), bottom = 0
-  while rectangles.size < pictures.size {
+  for at, end in ends {
+    invariant rectangles.size == rules.reach(ends[..at])
     invariant rectangles.size <= pictures.size and rules.can_break(pictures, rectangles.size)
 
     // The rows so far are a good layout by themselves.
@@ -113,10 +114,7 @@ pub fn layout(pictures: [Picture], options: Options) -> Layout fails GroupTooWid
       rules.is_not_blown_up(pictures, options, rectangles)
     }
 
-    decreases pictures.size - rectangles.size
-
     start = rectangles.size
-    end = plans[start].row_end
     room = options.width - (end - start - 1) * options.gap
     scaled = if end < pictures.size {
       row.full_row(pictures[start..end], room)

@@ -18,6 +18,19 @@ pub spec fn fits(count: Int, options: Options) -> Bool {
   count + (count - 1) * options.gap <= options.width
 }
 
+// Whether these pictures may be a row, given that one may begin at the start.
+pub spec fn is_row(pictures: [Picture], options: Options, start: Int, end: Int) -> Bool {
+  0 <= start < end <= pictures.size and can_break(pictures, end) and fits(end - start, options)
+}
+
+// Whether the gallery's first rows may end at these positions.
+pub spec fn are_rows(pictures: [Picture], options: Options, ends: [Int]) -> Bool {
+  every i, end in ends { is_row(pictures, options, reach(ends[..i]), end) }
+}
+
+// How many pictures there are in the rows that end at these positions.
+pub spec fn reach(ends: [Int]) -> Int { ends.last() else 0 }
+
 // Whether each rectangle is visible, and has the proportions of the picture at the same position.
 pub spec fn keep_their_shapes(pictures: [Picture], rectangles: [Rectangle]) -> Bool {
   rectangles.size <= pictures.size and every i, each in rectangles {
