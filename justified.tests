@@ -1,3 +1,6 @@
+import sim
+import tasks
+
 const square = Picture { width: 1, height: 1 }
 const landscape = Picture { width: 3, height: 2 }
 const portrait = Picture { width: 2, height: 3 }
@@ -45,6 +48,15 @@ test "a gallery that's too tall to measure is refused" {
     row_height: 1,
     gap: max_pixels,
   }) fails TooTall {}
+}
+
+test "a gallery is refused if it's a gap that makes it too tall to measure" {
+  slivers = List.filled(2, Picture { width: 1, height: max_pixels })
+  options = Options { width: max_pixels, row_height: max_pixels, gap: max_pixels }
+
+  // The third row ends less than a gap short of 2^63.
+  third = Picture { width: 2, height: 3 }
+  expect layout(slivers + [third, square], options) fails TooTall {}
 }
 
 const paired = Picture { ..square, keep_with_next: true }
@@ -100,4 +112,60 @@ test "the featured height can be chosen" {
 test "a short last row with a featured picture stays at the featured height" {
   gallery = layout([square, featured], Options { width: 1000, row_height: 101 })
   expect gallery.height == 152 and gallery.is_last_row_short
+}
+
+test "a failure says what went wrong" {
+  expect "{GroupTooWide { first: 4 }}"
+    == "the group that begins at picture 4 can't fit in one row, even at a pixel each"
+  expect "{TooTall {}}" == "the gallery would be 2^63 pixels tall or more"
+}
+
+// The largest size, from README.md and not from the code.
+const largest = 2_147_483_647
+
+// Builds a picture and options from numbers that nothing has checked, as a caller might.
+fn build(
+  picture_width: Int = 1,
+  picture_height: Int = 1,
+  width: Int = 1,
+  row_height: Int = 1,
+  gap: Int = 0,
+  featured_height: Int = largest,
+) -> (Picture, Options) {
+  picture = Picture { width: picture_width, height: picture_height }
+  (picture, Options { width, row_height, gap, featured_height: Pixels(featured_height) })
+}
+
+fn panics(work: concurrent fn() -> (Picture, Options)) -> Bool {
+  sim.allow_panics(100)
+  _ = tasks.isolated(work) catch report { return report.reason is :panic }
+  false
+}
+
+test "a size that's out of range is turned away" {
+  size = each(Int.min_value(), -1, 0, largest + 1, Int.max_value())
+  expect Pixels.of(size) is none
+  expect panics(() => build(picture_width: size))
+  expect panics(() => build(picture_height: size))
+  expect panics(() => build(width: size))
+  expect panics(() => build(row_height: size))
+  expect panics(() => build(featured_height: size))
+}
+
+test "the smallest and largest sizes are accepted" {
+  size = each(1, largest)
+  expect Pixels.of(size) == size
+  (picture, options) = build(size, size, size, size, size, size)
+  expect layout([picture], options).height == size
+}
+
+test "a gap may be 0, but not negative or too large" {
+  expect not panics(() => build(gap: 0))
+  expect panics(() => build(gap: -1))
+  expect panics(() => build(gap: largest + 1))
+}
+
+test "a featured height may equal the row height, but not be below it" {
+  expect not panics(() => build(row_height: 200, featured_height: 200))
+  expect panics(() => build(row_height: 200, featured_height: 199))
 }
