@@ -3,7 +3,7 @@
 must not panic
 
 import ./justified { GroupTooWide, Options, Picture }
-import ./rules { are_rows, can_break, is_row, is_unfit_group, reach }
+import ./rules { are_rows, can_break, groups_fit_from, is_row, is_unfit_group, reach }
 
 // Costs this close are a tie, so that the noise in a float's last bits doesn't choose the breaks.
 const tie_margin = 1e-9
@@ -18,7 +18,10 @@ pub fn choose_row_ends(pictures: [Picture], options: Options) -> List<Int> fails
     are_rows(pictures, options, result) and reach(result) == pictures.size
   }
 
-  claim if fails GroupTooWide { first } { is_unfit_group(pictures, options, first) }
+  claim if succeeds { groups_fit_from(pictures, options, 0) }
+  claim if fails GroupTooWide { first } {
+    is_unfit_group(pictures, options, first) and groups_fit_from(pictures, options, first + 1)
+  }
 
   plans = plan_rows(pictures, options)
 
@@ -39,11 +42,15 @@ pub fn choose_row_ends(pictures: [Picture], options: Options) -> List<Int> fails
 // Returns a plan for each start. No row begins inside a group, so the plans there are blank.
 fn plan_rows(pictures: [Picture], options: Options) -> List<Plan> fails GroupTooWide {
   claim if succeeds { is_planned_from(pictures, options, result, 0) }
-  claim if fails GroupTooWide { first } { is_unfit_group(pictures, options, first) }
+  claim if succeeds { groups_fit_from(pictures, options, 0) }
+  claim if fails GroupTooWide { first } {
+    is_unfit_group(pictures, options, first) and groups_fit_from(pictures, options, first + 1)
+  }
 
   var plans = List.filled(pictures.size, Plan { row_end: 0, cost: 0.0 })
   for start in reverse 0..pictures.size {
     invariant is_planned_from(pictures, options, plans, start)
+    invariant groups_fit_from(pictures, options, start)
 
     if start > 0 and pictures[start - 1].keep_with_next { continue }
     plans[start] = best_plan(pictures, options, start, plans)

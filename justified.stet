@@ -84,7 +84,12 @@ pub fn layout(pictures: [Picture], options: Options) -> Layout fails GroupTooWid
 
   claim if succeeds { rules.never_overlap(result.rectangles) }
   claim if succeeds { rules.ends_rightly(pictures, options, result) }
-  claim if fails GroupTooWide { first } { rules.is_unfit_group(pictures, options, first) }
+  claim (fails GroupTooWide { .. }) == not rules.groups_fit_from(pictures, options, 0)
+  claim if fails GroupTooWide { first } {
+    rules.is_unfit_group(pictures, options, first)
+      and rules.groups_fit_from(pictures, options, first + 1)
+  }
+
   claim if fails TooTall { .. } { rules.height_bound(pictures, options) > 1 << 62 }
 
   ends = breaks.choose_row_ends(pictures, options)

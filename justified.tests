@@ -89,6 +89,19 @@ test "a group is refused only when it can't have a pixel for each picture" {
   }
 }
 
+test "of several groups that are too wide, the last is named" {
+  options = Options { width: 22, row_height: 100, gap: 10 }
+  trio = List.filled(2, paired) + [square]
+  expect layout(trio + trio, options) fails GroupTooWide { first: 3 }
+  expect layout(trio + [square, paired] + trio + [paired, square], options) fails GroupTooWide {
+    first: 4,
+  }
+
+  // The mark on the last picture is ignored, so these end in a pair and in a trio.
+  expect layout(trio + [paired, paired], options) fails GroupTooWide { first: 0 }
+  expect layout(trio + [paired, paired, paired], options) fails GroupTooWide { first: 3 }
+}
+
 const featured = Picture { ..square, is_featured: true }
 
 fn heights(pictures: [Picture], options: Options) -> List<Int> {

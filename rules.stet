@@ -118,6 +118,11 @@ pub spec fn is_unfit_group(pictures: [Picture], options: Options, first: Int) ->
     }
 }
 
+// Whether every group that begins here or later can have a row.
+pub spec fn groups_fit_from(pictures: [Picture], options: Options, from: Int) -> Bool {
+  every first in from..pictures.size { not is_unfit_group(pictures, options, first) }
+}
+
 // The most that full rows could add up to: a row for each picture, with each as tall as it would be
 // if its given width were 1.
 pub spec fn height_bound(pictures: [Picture], options: Options) -> Int {
