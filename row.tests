@@ -44,6 +44,43 @@ test "a last row that's too wide is shrunk to fit" {
   expect last_row(shapes([(3, 2), (3, 2)]), 540, 200) == Row { height: 180, widths: [270, 270] }
 }
 
+// The model. It goes by README.md's words, and tries every width.
+fn is_within_a_pixel(picture: Picture, width: Int, height: Int) -> Bool {
+  (width - 1) * picture.height <= height * picture.width <= (width + 1) * picture.height
+    or (height - 1) * picture.width <= width * picture.height <= (height + 1) * picture.width
+}
+
+fn model_can_fill(pictures: [Picture], room: Int, height: Int) -> Bool {
+  var least = 0, most = 0
+  for picture in pictures {
+    var widths = List<Int>()
+    for width in 1..=room {
+      if is_within_a_pixel(picture, width, height) { widths.push(width) }
+    }
+
+    least += widths.first() else return false
+    most += widths[widths.size - 1]
+  }
+
+  least <= room <= most
+}
+
+fn exact_height(pictures: [Picture], room: Int) -> F64 {
+  F64(room) / pictures.sum(picture => F64(picture.width) / F64(picture.height))
+}
+
+fn expect_nearest(pictures: [Picture], room: Int, height: Int, max_height: Int = Int.max_value()) {
+  expect model_can_fill(pictures, room, height)
+
+  exact = exact_height(pictures, room)
+  distance = (F64(height) - exact).abs()
+  for other in 1..=min((exact + distance).to_int_clamped(), max_height) {
+    if (F64(other) - exact).abs() + 1e-6 < distance {
+      expect not model_can_fill(pictures, room, other)
+    }
+  }
+}
+
 type Side = Int where 1 <= it <= 40
 type Room = Int where 20 <= it <= 3000
 
@@ -53,11 +90,41 @@ test "no height that would fill the row is nearer the exact one" (
   room: Room,
 ) {
   pictures = ([first] + rest.first_items(19)).map(((width, height)) => Picture { width, height })
-  exact = F64(room) / pictures.sum(picture => F64(picture.width) / F64(picture.height))
-  height = full_row(pictures, room).height
-  for other in max(1, height - 50)..=height + 50 {
-    if can_fill(pictures, room, other) {
-      expect (F64(height) - exact).abs() <= (F64(other) - exact).abs() + 1e-6
+  expect_nearest(pictures, room, full_row(pictures, room).height)
+}
+
+// Generated rows seldom need the search for a height, so these are made to: copies of a picture all
+// round the same way, and slivers take a whole pixel each.
+test "no height is nearer, where rounding the exact one doesn't work" {
+  var raised = 0, lowered = 0
+  for (width, height) in [(9, 16), (2, 3), (4, 5), (9, 10), (1, 5), (1, 1), (11, 10), (3, 2)] {
+    for slivers in [0, 1, 6] {
+      pictures = List.filled(6, Picture { width, height })
+        + List.filled(slivers, Picture { width: 1, height: 100 })
+      for room in pictures.size..=90 {
+        row = full_row(pictures, room)
+        expect_nearest(pictures, room, row.height)
+
+        error = F64(row.height) - exact_height(pictures, room)
+        if error > 0.5 { raised += 1 }
+        if error < -0.5 { lowered += 1 }
+      }
+    }
+  }
+
+  expect raised > 10 and lowered > 10
+}
+
+test "a last row that's shrunk gets the nearest height that isn't above its target" {
+  pictures = List.filled(6, Picture { width: 9, height: 16 }) + shapes([(1, 100)])
+  for target in 1..=20 {
+    for room in pictures.size..=70 {
+      row = last_row(pictures, room, target)
+
+      // It's full exactly when its widths, rounded up at the target, would reach the edge.
+      is_full = 6 * (9 * target).ceil_div(16) + 1 >= room
+      expect (row.widths.sum() == room) == is_full
+      if is_full { expect_nearest(pictures, room, row.height, target) }
     }
   }
 }

@@ -42,6 +42,12 @@ pub proof fn allowed_widths_keep_proportions(picture: Picture, width: Int, heigh
   claim keeps_proportions(picture, width, height)
 }
 
+// So a height that's ruled out for a row really couldn't fill it.
+pub proof fn no_other_width_keeps_proportions(picture: Picture, width: Width, height: Height) {
+  require keeps_proportions(picture, width, height)
+  claim width_at(picture, height, :narrowest) <= width <= width_at(picture, height, :widest)
+}
+
 // With the next lemma, this is why a row can be any width that gives each picture a pixel.
 pub proof fn no_width_is_skipped(picture: Picture, height: Height) {
   require height < Int.max_value()
