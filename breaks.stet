@@ -5,12 +5,23 @@ must not panic
 import ./justified { GroupTooWide, Options, Picture }
 import ./rules { are_rows, can_break, groups_fit_from, is_row, is_unfit_group, reach }
 
+// A cost is a straying in whole trillionths, so that costs add up exactly. In a float's total, one
+// row that strayed hugely would hide the differences between all the others.
+const trillion = 1_000_000_000_000
+
+// No row strays by 10^19. Totals stop at ten million times that.
+const max_row_cost: i128 = 10_000_000_000_000_000_000 * trillion
+const max_cost = max_row_cost * 10_000_000
+
+type RowCost = i128 where 0 <= it <= max_row_cost
+type Cost = i128 where 0 <= it <= max_cost
+
 // Costs this close are a tie, so that the noise in a float's last bits doesn't choose the breaks.
-const tie_margin = 1e-9
+const tie_margin = 1000
 
 // The best way to lay out the pictures from some start onward: where its first row ends, and how
 // far all of its rows stray.
-data Plan { row_end: Size, cost: F64 }
+data Plan { row_end: Size, cost: Cost }
 
 // Returns where each row ends, for the rows that stray least.
 pub fn choose_row_ends(pictures: [Picture], options: Options) -> List<Int> fails GroupTooWide {
@@ -47,13 +58,14 @@ fn plan_rows(pictures: [Picture], options: Options) -> List<Plan> fails GroupToo
     is_unfit_group(pictures, options, first) and groups_fit_from(pictures, options, first + 1)
   }
 
-  var plans = List.filled(pictures.size, Plan { row_end: 0, cost: 0.0 })
+  ratios = pictures.map(picture => picture.aspect_ratio())
+  var plans = List.filled(pictures.size, Plan { row_end: 0, cost: 0 })
   for start in reverse 0..pictures.size {
     invariant is_planned_from(pictures, options, plans, start)
     invariant groups_fit_from(pictures, options, start)
 
     if start > 0 and pictures[start - 1].keep_with_next { continue }
-    plans[start] = best_plan(pictures, options, start, plans)
+    plans[start] = best_plan(pictures, ratios, options, start, plans)
       else fail GroupTooWide { first: start }
   }
 
@@ -68,49 +80,69 @@ spec fn is_planned_from(pictures: [Picture], options: Options, plans: [Plan], fr
 
 // Tries each end for the row that begins at start, given the plans for all later starts. Returns
 // none if there's no end at which it fits.
-fn best_plan(pictures: [Picture], options: Options, start: Size, plans: [Plan]) -> Plan? {
-  proved require start < pictures.size == plans.size and can_break(pictures, start)
+fn best_plan(
+  pictures: [Picture],
+  ratios: [F64],
+  options: Options,
+  start: Size,
+  plans: [Plan],
+) -> Plan? {
+  proved require pictures.size == ratios.size == plans.size
+  proved require start < pictures.size and can_break(pictures, start)
   claim if result is none { is_unfit_group(pictures, options, start) }
   claim if result is some(plan) { is_row(pictures, options, start, plan.row_end) }
 
-  // The sum of aspect ratios that fills the container at the lower target, even with no gaps.
-  rowful = F64(options.width) / F64(options.row_height)
-  var best: Plan? = none, first_rowful: F64? = none
-  var ratios = 0.0, is_featured = false, room: Int = options.width + options.gap
+  // Four fifths of the aspect ratios that fill the container at the lower target, with no gaps.
+  nearly_a_row = 0.8 * F64(options.width) / F64(options.row_height)
+
+  // The row may be cut once it has nearly a row. `beyond_cut` adds up the ratios that come after.
+  var cut: Size = 0, beyond_cut = 0.0
+  var row_end: Size = 0, least = i128.max_value()
+  var ratio_sum = 0.0, is_featured = false, room: Int = options.width + options.gap
   for at in start..pictures.size {
     invariant room == options.width - (at - start - 1) * options.gap and room >= at - start
-    invariant if best is none {
-      first_rowful is none and every i in start + 1..at + 1 { not can_break(pictures, i) }
+    invariant if row_end == 0 {
+      cut == 0
+        and least == i128.max_value()
+        and every i in start + 1..at + 1 { not can_break(pictures, i) }
     }
 
     end = at + 1
-    ratios += pictures[at].aspect_ratio()
+    ratio_sum += ratios[at]
+    beyond_cut += ratios[at]
     if pictures[at].is_featured { is_featured = true }
     room -= options.gap
     if room < end - start { break }
     if end < pictures.size and pictures[at].keep_with_next { continue }
 
-    // A row that can be cut into two rowfuls always strays more than those two do, and so does
-    // any longer one. Stopping here keeps the whole search linear in the number of pictures.
-    if first_rowful is some(first) and ratios - first >= rowful { break }
-    if first_rowful is none and ratios >= rowful { first_rowful = ratios }
+    // A row with nearly a row on each side of a cut always strays more than those two parts do, and
+    // so does any longer one. Stopping here keeps the whole search linear in the number of
+    // pictures.
+    if cut > 0 and beyond_cut >= nearly_a_row { break }
+    if cut == 0 and ratio_sum >= nearly_a_row { (cut, beyond_cut) = (end, 0.0) }
 
-    fullness = ratios * F64(options.target(is_featured)) / F64(room)
-    cost = if end < pictures.size {
-      straying(fullness) + plans[end].cost
-    } else if fullness > 1.0 {
-      straying(fullness)
+    width = ratio_sum * F64(options.target(is_featured))
+    cost: i128 = if end < pictures.size {
+      cost_of(width, F64(room)) + plans[end].cost
+    } else if width > F64(room) {
+      cost_of(width, F64(room))
     } else {
-      0.0  // A last row that's short stays at the target height.
+      0  // A last row that's short stays at the target height.
     }
 
-    if best is some(plan) and plan.cost <= cost + tie_margin { continue }
-    best = Plan { row_end: end, cost }
+    if cost + tie_margin < least { (row_end, least) = (end, cost) }
   }
 
-  best
+  if row_end == 0 { none } else { Plan { row_end, cost: min(least, max_cost) } }
 }
 
-// How far a row strays, given its target height over its exact height. Near the target that's the
-// squared relative error, and half the target costs the same as double.
-fn straying(fullness: F64) -> F64 { (fullness - 1.0) * (fullness - 1.0) / fullness }
+// How far a row strays, given how wide its pictures would be at the target height. Near the target
+// that's the squared relative error, and half the target costs the same as double.
+fn cost_of(width: F64, room: F64) -> RowCost {
+  straying = (width - room) * (width - room) / (width * room)
+  if (straying * 1e12).to_int(0) is some(cost) { return cost }
+
+  // That many trillionths don't fit in an Int, so the whole part is scaled separately.
+  whole = straying.to_int_clamped(0)
+  i128(whole) * trillion + ((straying - F64(whole)) * 1e12).to_int_clamped(0, trillion)
+}

@@ -141,6 +141,13 @@ test "no other breaks stray less, in long galleries" {
   }
 }
 
+test "a row that strays hugely doesn't spoil the rows before it" {
+  landscapes = List.filled(12, Picture { width: 3, height: 2 })
+  ribbon = Picture { width: max_pixels, height: 1, is_featured: true }
+  options = Options { width: 300, row_height: 50, featured_height: max_pixels }
+  expect row_ends(landscapes + [ribbon], options) == [4, 8, 12, 13]
+}
+
 test "of equally good breaks, those with fewer pictures in earlier rows win" {
   // Rows of 3 and 4 could come in either order before the panorama.
   pictures = List.filled(7, square) + [Picture { width: 7, height: 2 }]
