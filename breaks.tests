@@ -1,5 +1,5 @@
 import random
-import ./justified { TooTall, layout, max_pixels }
+import ./justified { Pixels, TooTall, layout, max_pixels }
 
 const square = Picture { width: 1, height: 1 }
 
@@ -138,6 +138,70 @@ test "no other breaks stray less, in long galleries" {
 
     chosen = model_cost(pictures, options, row_ends(pictures, options)) else panic("bad breaks")
     expect chosen <= least_cost_by_rows(pictures, options) + 1e-7
+  }
+}
+
+// Checks each run of rows by itself, since in a whole gallery's total, one row that strays hugely
+// would hide the rest.
+fn expect_every_run_is_best(pictures: [Picture], options: Options) {
+  ends = choose_row_ends(pictures, options)
+  costs = List.filled_by(pictures.size + 1, end => List.filled_by(end, start => {
+    model_row_cost(pictures[start..end], options, end == pictures.size) else F64.infinity()
+  }))
+
+  for from in [0] + ends {
+    var least = List.filled(pictures.size + 1, F64.infinity()), chosen = 0.0, row_start = from
+    least[from] = 0.0
+    for end in from + 1..=pictures.size {
+      for start in from..end {
+        least[end] = min(least[end], least[start] + costs[end][start])
+      }
+
+      if not ends.has(end) { continue }
+
+      chosen += costs[end][row_start]
+      row_start = end
+      expect chosen.is_finite() and chosen <= least[end] + 1e-7 + least[end] * 1e-12
+    }
+  }
+}
+
+// Returns a size of up to this many bits, with every order of magnitude as likely as another.
+fn random_size(edit rng: random.Rng, bits: Int) -> Pixels {
+  1 + rng.below((2 << rng.below(bits)) - 1)
+}
+
+test "no other breaks stray less, in long galleries of any shapes and heights" (seed: u32) {
+  var rng = random.new(seed)
+  bits = each(3, 8, 31)
+  odd_share = each(0.05, 1.0)
+  var pictures = List.filled_by(40, _ => random_picture(edit rng))
+  for edit picture in pictures {
+    if not rng.chance(odd_share) { continue }
+    picture.width = random_size(edit rng, bits)
+    picture.height = random_size(edit rng, bits)
+  }
+
+  // Most row heights are near the width, since that's where there are breaks to choose among.
+  width = 40 + random_size(edit rng, 30)
+  row_height = if rng.chance(0.8) { width / (1 + rng.below(12)) } else { random_size(edit rng, 30) }
+  options = Options {
+    width,
+    row_height,
+    gap: random_size(edit rng, 31) % (width / 40),
+    featured_height: min(row_height * random_size(edit rng, bits), max_pixels),
+  }
+
+  expect_every_run_is_best(pictures, options)
+}
+
+test "the search doesn't stop before a row that's best left whole" {
+  // Two of these are better together than apart until each is three quarters of a row.
+  for width in 50..=100 {
+    if width == 75 { continue }
+    pictures = List.filled(2, Picture { width, height: 100 }) + [Picture { width: 1, height: 1 }]
+    expect row_ends(pictures, Options { width: 100, row_height: 100 })
+      == if width < 75 { [2, 3] } else { [1, 2, 3] }
   }
 }
 
