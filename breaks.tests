@@ -54,19 +54,24 @@ fn model_cost(pictures: [Picture], options: Options, ends: [Int]) -> F64? {
   total
 }
 
-// Tries every set of breaks, and returns the cost of the best.
-fn least_cost(pictures: [Picture], options: Options) -> F64? {
-  var costs = List<F64>()
+// Returns every set of breaks that's allowed, with its cost.
+fn all_breaks(pictures: [Picture], options: Options) -> List<(List<Int>, F64)> {
+  var found = List<(List<Int>, F64)>()
   for mask in 0..1 << (pictures.size - 1) {
     var ends = List<Int>()
     for end in 1..pictures.size {
       if (mask >> (end - 1)) & 1 == 1 { ends.push(end) }
     }
 
-    if model_cost(pictures, options, ends + [pictures.size]) is some(cost) { costs.push(cost) }
+    ends.push(pictures.size)
+    if model_cost(pictures, options, ends) is some(cost) { found.push((ends, cost)) }
   }
 
-  costs.min_by(cost => cost)
+  found
+}
+
+fn least_cost(pictures: [Picture], options: Options) -> F64? {
+  all_breaks(pictures, options).map(((_, cost)) => cost).min_by(cost => cost)
 }
 
 fn expect_least_cost(pictures: [Picture], options: Options) {
@@ -216,6 +221,39 @@ test "of equally good breaks, those with fewer pictures in earlier rows win" {
   // Rows of 3 and 4 could come in either order before the panorama.
   pictures = List.filled(7, square) + [Picture { width: 7, height: 2 }]
   expect row_ends(pictures, Options { width: 350, row_height: 100 }) == [3, 7, 8]
+}
+
+test "every tie among small galleries goes to the breaks with fewer pictures in earlier rows" {
+  // A float can't hold these ratios, so rows that really tie have costs that differ by noise.
+  narrow = Picture { width: 1, height: 3 }
+  wide = Picture { width: 7, height: 10 }
+  options = Options { width: each(35, 50, 52), row_height: 30, gap: each(0, 1) }
+  var ties = 0
+  for mask in 0..1 << 7 {
+    pictures = List.filled_by(7, at => if (mask >> at) & 1 == 1 { wide } else { narrow })
+      + [Picture { width: 2, height: 1 }]
+    choices = all_breaks(pictures, options)
+    least = choices.map(((_, cost)) => cost).min_by(cost => cost) else panic("no breaks")
+    best = choices.filter(((_, cost)) => cost < least + 1e-10).map(((ends, _)) => ends)
+    if best.size > 1 { ties += 1 }
+    expect row_ends(pictures, options) == best.sorted()[0]
+  }
+
+  expect ties > 0
+}
+
+test "a tie is settled the same way across a long gallery" {
+  // Rows of four are best, but three rows must have three squares, and those could be any of them.
+  options = Options { width: 345, row_height: 100 }
+  pictures = List.filled(3001, square) + [Picture { width: 7, height: 2 }]
+  expect row_ends(pictures, options) == [3, 6] + List.filled_by(749, at => 9 + at * 4) + [3002]
+}
+
+test "breaks that are better by only a few billionths aren't a tie" {
+  // The first picture is a shade narrow, which helps a row of four and harms a row of three.
+  var pictures = List.filled(7, square) + [Picture { width: 7, height: 2 }]
+  pictures[0] = Picture { width: 49_999_999, height: 50_000_000 }
+  expect row_ends(pictures, Options { width: 350, row_height: 100 }) == [4, 7, 8]
 }
 
 test "no other breaks stray less, even in a gallery that's too tall to lay out" {
