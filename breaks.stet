@@ -2,8 +2,12 @@
 
 must not panic
 
+import ./early_stop { has_cut, is_nearly_a_row, longer_rows_have_the_cut }
 import ./justified { GroupTooWide, Options, Picture }
 import ./rules { are_rows, can_break, groups_fit_from, is_row, is_unfit_group, reach }
+import ./straying {
+  has_featured, ratio, ratios_between, room_for, row_cost, straying, trillionths, width_at_target,
+}
 
 // A cost is a straying in whole trillionths, so that costs add up exactly. In a float's total, one
 // row that strayed hugely would hide the differences between all the others.
@@ -74,8 +78,40 @@ fn plan_rows(pictures: [Picture], options: Options) -> List<Plan> fails GroupToo
 
 spec fn is_planned_from(pictures: [Picture], options: Options, plans: [Plan], from: Size) -> Bool {
   plans.size == pictures.size and every start in from..pictures.size {
-    if can_break(pictures, start) { is_row(pictures, options, start, plans[start].row_end) }
+    if can_break(pictures, start) { is_best(pictures, options, plans, start, plans[start]) }
   }
+}
+
+// Whether the plan tells its true cost, and no first row that the search has to try does better.
+spec fn is_best(
+  pictures: [Picture],
+  options: Options,
+  plans: [Plan],
+  start: Int,
+  plan: Plan,
+) -> Bool {
+  is_row(pictures, options, start, plan.row_end)
+    and plan.cost == min(cost_via(pictures, options, plans, start, plan.row_end), max_cost)
+    and every end in start + 1..=pictures.size {
+      if is_row(pictures, options, start, end) and not has_cut(pictures, options, start, end) {
+        plan.cost <= cost_via(pictures, options, plans, start, end) + tie_margin
+      }
+    }
+}
+
+// The cost of having a row from start to end, and following the plans from there.
+spec fn cost_via(
+  pictures: [Picture],
+  options: Options,
+  plans: [Plan],
+  start: Int,
+  end: Int,
+) -> Int {
+  row_cost(pictures, options, start, end) + cost_from(plans, end)
+}
+
+spec fn cost_from(plans: [Plan], start: Int) -> Int {
+  if 0 <= start < plans.size { plans[start].cost } else { 0 }
 }
 
 // Tries each end for the row that begins at start, given the plans for all later starts. Returns
@@ -88,9 +124,20 @@ fn best_plan(
   plans: [Plan],
 ) -> Plan? {
   proved require pictures.size == ratios.size == plans.size
+  proved require every i, picture in pictures { identical(ratios[i], ratio(picture)) }
   proved require start < pictures.size and can_break(pictures, start)
   claim if result is none { is_unfit_group(pictures, options, start) }
-  claim if result is some(plan) { is_row(pictures, options, start, plan.row_end) }
+  claim if result is some(plan) { is_best(pictures, options, plans, start, plan) }
+
+  // A tie goes to the shorter row.
+  claim if result is some(plan) {
+    every end in start + 1..plan.row_end {
+      if is_row(pictures, options, start, end) {
+        cost_via(pictures, options, plans, start, plan.row_end)
+          < cost_via(pictures, options, plans, start, end)
+      }
+    }
+  }
 
   // Four fifths of the aspect ratios that fill the container at the lower target, with no gaps.
   nearly_a_row = 0.8 * F64(options.width) / F64(options.row_height)
@@ -105,6 +152,26 @@ fn best_plan(
       cut == 0
         and least == i128.max_value()
         and every i in start + 1..at + 1 { not can_break(pictures, i) }
+    } else {
+      row_end <= at
+        and is_row(pictures, options, start, row_end)
+        and least == cost_via(pictures, options, plans, start, row_end)
+    }
+
+    invariant identical(ratio_sum, ratios_between(pictures, start, at))
+    invariant is_featured == has_featured(pictures, start, at)
+    invariant if cut > 0 {
+      start < cut <= at
+        and can_break(pictures, cut)
+        and is_nearly_a_row(pictures, options, start, cut)
+        and identical(beyond_cut, ratios_between(pictures, cut, at))
+    }
+
+    invariant every tried in start + 1..at + 1 {
+      if is_row(pictures, options, start, tried) {
+        least <= cost_via(pictures, options, plans, start, tried) + tie_margin
+          and (tried >= row_end or least < cost_via(pictures, options, plans, start, tried))
+      }
     }
 
     end = at + 1
@@ -115,10 +182,13 @@ fn best_plan(
     if room < end - start { break }
     if end < pictures.size and pictures[at].keep_with_next { continue }
 
-    // A row with nearly a row on each side of a cut always strays more than those two parts do, and
-    // so does any longer one. Stopping here keeps the whole search linear in the number of
-    // pictures.
-    if cut > 0 and beyond_cut >= nearly_a_row { break }
+    // A row with nearly a row on each side of a cut strays more than those two parts do, and so
+    // does any longer one. Stopping here keeps the search linear in the number of pictures.
+    if cut > 0 and beyond_cut >= nearly_a_row {
+      proof longer_rows_have_the_cut(pictures, options, start, cut, end)
+      break
+    }
+
     if cut == 0 and ratio_sum >= nearly_a_row { (cut, beyond_cut) = (end, 0.0) }
 
     width = ratio_sum * F64(options.target(is_featured))
@@ -130,6 +200,9 @@ fn best_plan(
       0  // A last row that's short stays at the target height.
     }
 
+    prove identical(width, width_at_target(pictures, options, start, end))
+    prove identical(F64(room), room_for(end - start, options))
+    prove cost == cost_via(pictures, options, plans, start, end)
     if cost + tie_margin < least { (row_end, least) = (end, cost) }
   }
 
@@ -139,10 +212,12 @@ fn best_plan(
 // How far a row strays, given how wide its pictures would be at the target height. Near the target
 // that's the squared relative error, and half the target costs the same as double.
 fn cost_of(width: F64, room: F64) -> RowCost {
-  straying = (width - room) * (width - room) / (width * room)
-  if (straying * 1e12).to_int(0) is some(cost) { return cost }
+  claim result == trillionths(straying(width, room))
+
+  amount = (width - room) * (width - room) / (width * room)
+  if (amount * 1e12).to_int(0) is some(cost) { return cost }
 
   // That many trillionths don't fit in an Int, so the whole part is scaled separately.
-  whole = straying.to_int_clamped(0)
-  i128(whole) * trillion + ((straying - F64(whole)) * 1e12).to_int_clamped(0, trillion)
+  whole = amount.to_int_clamped(0)
+  i128(whole) * trillion + ((amount - F64(whole)) * 1e12).to_int_clamped(0, trillion)
 }

@@ -1,0 +1,62 @@
+// How far some breaks stray, for the package's claims. This calls none of the code that it judges.
+
+import ./justified { Options, Picture }
+
+pub spec fn ratio(picture: Picture) -> F64 { F64(picture.width) / F64(picture.height) }
+
+// The aspect ratios from start to end, added up in order.
+pub spec fn ratios_between(pictures: [Picture], start: Int, end: Int) -> F64 {
+  decreases end
+
+  if 0 <= start < end <= pictures.size {
+    ratios_between(pictures, start, end - 1) + ratio(pictures[end - 1])
+  } else {
+    0.0
+  }
+}
+
+pub spec fn has_featured(pictures: [Picture], start: Int, end: Int) -> Bool {
+  any i, picture in pictures { start <= i < end and picture.is_featured }
+}
+
+// The height that a row aims at.
+pub spec fn target(options: Options, is_featured: Bool) -> Int {
+  claim options.row_height <= result <= 1 << 32
+
+  if not is_featured { return options.row_height }
+  if options.featured_height is some(given) { return given }
+  options.row_height + (options.row_height + 1) / 2
+}
+
+// How wide a row's pictures would be at its target height.
+pub spec fn width_at_target(pictures: [Picture], options: Options, start: Int, end: Int) -> F64 {
+  ratios_between(pictures, start, end) * F64(target(options, has_featured(pictures, start, end)))
+}
+
+// The container's width less the gaps. The limits only matter to a row that doesn't fit.
+pub spec fn room_for(count: Int, options: Options) -> F64 {
+  F64(max(1, min(options.width - (count - 1) * options.gap, options.width)))
+}
+
+// How far a row strays if it's scaled from this width to fill the room.
+pub spec fn straying(width: F64, room: F64) -> F64 {
+  (width - room) * (width - room) / (width * room)
+}
+
+// Rounds an amount down to whole trillionths.
+pub spec fn trillionths(amount: F64) -> Int {
+  if (amount * 1e12).to_int(0) is some(all) { return all }
+  whole = amount.to_int_clamped(0)
+  whole * 1_000_000_000_000 + ((amount - F64(whole)) * 1e12).to_int_clamped(0, 1_000_000_000_000)
+}
+
+// How far a row strays, in trillionths. A last row that doesn't have to shrink doesn't stray.
+pub spec fn row_cost(pictures: [Picture], options: Options, start: Int, end: Int) -> Int {
+  opaque
+
+  claim 0 <= result <= 10_000_000_000_000_000_000 * 1_000_000_000_000
+
+  width = width_at_target(pictures, options, start, end)
+  room = room_for(end - start, options)
+  if end < pictures.size or width > room { trillionths(straying(width, room)) } else { 0 }
+}
