@@ -1,6 +1,11 @@
 // How far some breaks stray, for the package's claims. This calls none of the code that it judges.
 
 import ./justified { Options, Picture }
+import ./rules { can_break }
+
+// The proof that the search may stop early needs the floats' rounding to stay small. So it's for
+// galleries up to this size, and leaves out rows that are crammed.
+pub const max_proved_pictures = 10_000_000
 
 pub spec fn ratio(picture: Picture) -> F64 { F64(picture.width) / F64(picture.height) }
 
@@ -59,4 +64,24 @@ pub spec fn row_cost(pictures: [Picture], options: Options, start: Int, end: Int
   width = width_at_target(pictures, options, start, end)
   room = room_for(end - start, options)
   if end < pictures.size or width > room { trillionths(straying(width, room)) } else { 0 }
+}
+
+// Whether a row is squeezed to under a millionth of its target, though it could have been broken.
+pub spec fn is_crammed(pictures: [Picture], options: Options, start: Int, end: Int) -> Bool {
+  fullness(pictures, options, start, end) > 1e6
+    and any cut in start + 1..end { can_break(pictures, cut) }
+}
+
+// A row's target height over its exact height.
+pub spec fn fullness(pictures: [Picture], options: Options, start: Int, end: Int) -> F64 {
+  width_at_target(pictures, options, start, end) / room_for(end - start, options)
+}
+
+// The formula for straying is README.md's, to within rounding.
+pub proof fn straying_is_as_documented(width: F64, room: F64) {
+  require 1e-10 <= width <= 1e29, 1.0 <= room <= 3e9
+
+  spec x = width / room
+  claim straying(width, room) >= 0.0
+  claim (straying(width, room) - (x + 1.0 / x - 2.0)).abs() <= (x + 1.0 / x) * 1e-14
 }
