@@ -1,12 +1,15 @@
 // Chooses where the rows end, as the shortest path from the first picture to the last.
 
+part proofs/breaks
+
 must not panic
 
-import ./early_stop { has_cut, is_nearly_a_row, longer_rows_have_the_cut }
+import ./early_stop { has_cut, is_cut, is_nearly_a_row, longer_rows_have_the_cut, parts_cost_less }
 import ./justified { GroupTooWide, Options, Picture }
 import ./rules { are_rows, can_break, groups_fit_from, is_row, is_unfit_group, reach }
 import ./straying {
-  has_featured, ratio, ratios_between, room_for, row_cost, straying, trillionths, width_at_target,
+  are_rivals, has_featured, is_crammed, max_proved_pictures, ratio, ratios_between, room_for,
+  row_cost, stray_least, straying, total_cost, trillionths, width_at_target,
 }
 
 // A cost is a straying in whole trillionths, so that costs add up exactly. In a float's total, one
@@ -33,6 +36,8 @@ pub fn choose_row_ends(pictures: [Picture], options: Options) -> List<Int> fails
     are_rows(pictures, options, result) and reach(result) == pictures.size
   }
 
+  claim if succeeds { stray_least(pictures, options, result) }
+
   claim if succeeds { groups_fit_from(pictures, options, 0) }
   claim if fails GroupTooWide { first } {
     is_unfit_group(pictures, options, first) and groups_fit_from(pictures, options, first + 1)
@@ -45,12 +50,15 @@ pub fn choose_row_ends(pictures: [Picture], options: Options) -> List<Int> fails
   for start, plan in plans {
     invariant are_rows(pictures, options, ends) and end == reach(ends)
     invariant start <= end <= pictures.size and can_break(pictures, end)
+    invariant cost_from(plans, 0)
+      == min(total_cost(pictures, options, ends) + cost_from(plans, end), max_cost)
 
     if start < end { continue }
     end = plan.row_end
     ends.push(end)
   }
 
+  proof following_plans_strays_least(pictures, options, plans, ends)
   ends
 }
 

@@ -7,6 +7,7 @@ must not panic
 import ./breaks
 import ./row
 import ./rules
+import ./straying
 
 // The longest side that a PNG can have.
 pub const max_pixels = 0x7fff_ffff
@@ -84,6 +85,10 @@ pub fn layout(pictures: [Picture], options: Options) -> Layout fails GroupTooWid
 
   claim if succeeds { rules.never_overlap(result.rectangles) }
   claim if succeeds { rules.ends_rightly(pictures, options, result) }
+  claim if succeeds {
+    straying.stray_least(pictures, options, straying.row_ends(result.rectangles))
+  }
+
   claim (fails GroupTooWide { .. }) == not rules.groups_fit_from(pictures, options, 0)
   claim if fails GroupTooWide { first } {
     rules.is_unfit_group(pictures, options, first)
@@ -96,6 +101,7 @@ pub fn layout(pictures: [Picture], options: Options) -> Layout fails GroupTooWid
   var rectangles = List<Rectangle>(), bottom = 0
   for at, end in ends {
     invariant rectangles.size == rules.reach(ends[..at])
+    invariant straying.row_ends(rectangles) == ends[..at]
     invariant rectangles.size <= pictures.size and rules.can_break(pictures, rectangles.size)
 
     // The rows so far are a good layout by themselves.
@@ -130,7 +136,9 @@ pub fn layout(pictures: [Picture], options: Options) -> Layout fails GroupTooWid
 
     top = if start == 0 { 0 } else { bottom.checked_add(options.gap) else fail TooTall {} }
     bottom = top.checked_add(scaled.height) else fail TooTall {}
-    rectangles.append(scaled.place(top, options.gap))
+    placed = scaled.place(top, options.gap)
+    proof straying.one_more_row(rectangles, placed)
+    rectangles.append(placed)
   }
 
   is_last_row_short = rectangles.last() is some(last) and last.x + last.width < options.width

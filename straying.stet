@@ -1,11 +1,55 @@
 // How far some breaks stray, for the package's claims. This calls none of the code that it judges.
 
-import ./justified { Options, Picture }
-import ./rules { can_break }
+import ./justified { Options, Picture, Rectangle }
+import ./rules { are_rows, can_break, reach }
 
 // The proof that the search may stop early needs the floats' rounding to stay small. So it's for
 // galleries up to this size, and leaves out rows that are crammed.
 pub const max_proved_pictures = 10_000_000
+
+// Whether no other breaks stray less than these, by more than a billionth for each of their rows.
+pub spec fn stray_least(pictures: [Picture], options: Options, ends: [Int]) -> Bool {
+  opaque
+
+  pictures.size > max_proved_pictures or every others: List<Int> {
+    if are_rivals(pictures, options, others) and reach(others) == pictures.size {
+      total_cost(pictures, options, ends)
+        <= total_cost(pictures, options, others) + 1000 * others.size
+    }
+  }
+}
+
+// Whether the gallery's first rows may end at these positions, and none of them is crammed.
+pub spec fn are_rivals(pictures: [Picture], options: Options, ends: [Int]) -> Bool {
+  are_rows(pictures, options, ends)
+    and every i, end in ends { not is_crammed(pictures, options, reach(ends[..i]), end) }
+}
+
+// Reads the rows' ends off a layout, where a row begins wherever x is 0.
+pub spec fn row_ends(rectangles: [Rectangle]) -> [Int] {
+  decreases rectangles.size
+
+  start = rectangles.find_last_where(rectangle => rectangle.x == 0) else return []
+  row_ends(rectangles[..start]) + [rectangles.size]
+}
+
+pub proof fn one_more_row(above: [Rectangle], row: [Rectangle]) {
+  require row.size > 0 and row[0].x == 0 and every i in 1..row.size { row[i].x > 0 }
+  claim row_ends(above + row) == row_ends(above) + [above.size + row.size]
+
+  prove (above + row)[above.size].x == 0
+  prove (above + row).find_last_where(rectangle => rectangle.x == 0) == above.size
+  prove (above + row)[..above.size] == above
+}
+
+// How far the rows that end at these positions stray, in trillionths.
+pub spec fn total_cost(pictures: [Picture], options: Options, ends: [Int]) -> Int {
+  claim 0 <= result <= ends.size * 10_000_000_000_000_000_000 * 1_000_000_000_000
+
+  end = ends.last() else return 0
+  earlier = ends[..ends.size - 1]
+  total_cost(pictures, options, earlier) + row_cost(pictures, options, reach(earlier), end)
+}
 
 pub spec fn ratio(picture: Picture) -> F64 { F64(picture.width) / F64(picture.height) }
 
