@@ -242,6 +242,14 @@ test "every tie among small galleries goes to the breaks with fewer pictures in 
   expect ties > 0
 }
 
+test "a float's last bits don't settle a tie" {
+  // The third picture could join either row, but the two ways' costs come out a trillionth apart.
+  portrait = Picture { width: 2, height: 3 }
+  rowful = Picture { width: 16, height: 10 }
+  pictures = [portrait, square, Picture { width: 1, height: 3 }, square, portrait, rowful]
+  expect row_ends(pictures, Options { width: 16, row_height: 10 }) == [2, 5, 6]
+}
+
 test "a tie is settled the same way across a long gallery" {
   // Rows of four are best, but three rows must have three squares, and those could be any of them.
   options = Options { width: 345, row_height: 100 }

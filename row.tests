@@ -96,10 +96,11 @@ test "no height that would fill the row is nearer the exact one" (
 // Generated rows seldom need the search for a height, so these are made to: copies of a picture all
 // round the same way, and slivers take a whole pixel each.
 test "no height is nearer, where rounding the exact one doesn't work" {
+  copies = each(6, 20)
   var raised = 0, lowered = 0
   for (width, height) in [(9, 16), (2, 3), (4, 5), (9, 10), (1, 5), (1, 1), (11, 10), (3, 2)] {
     for slivers in [0, 1, 6] {
-      pictures = List.filled(6, Picture { width, height })
+      pictures = List.filled(copies, Picture { width, height })
         + List.filled(slivers, Picture { width: 1, height: 100 })
       for room in pictures.size..=90 {
         row = full_row(pictures, room)
