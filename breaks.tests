@@ -268,3 +268,30 @@ test "no other breaks stray less, even in a gallery that's too tall to lay out" 
   slivers = List.filled(4, Picture { width: 1, height: max_pixels })
   expect_least_cost(slivers, Options { width: max_pixels, row_height: 1, gap: max_pixels })
 }
+
+// The exact height of the row that has this picture, or none if that's the last row.
+fn row_height_at(pictures: [Picture], options: Options, at: Int) -> F64? {
+  ends = row_ends(pictures, options)
+  start = ends.last_where(end => end <= at) else 0
+  end = ends.first_where(end => end > at) else panic("no row")
+  if end == pictures.size { return none }
+  room = options.width - (end - start - 1) * options.gap
+  F64(room) / pictures[start..end].sum(picture => F64(picture.width) / F64(picture.height))
+}
+
+test "featuring just one picture never lowers its row, and mostly raises it" {
+  var rng = random.new(3), raised = 0
+  for _ in 0..300 {
+    var pictures =
+      List.filled_by(30, _ => Picture { ..random_picture(edit rng), is_featured: false })
+    options = Options { width: 800 + rng.below(800), row_height: 150, gap: rng.below(20) }
+    at = rng.below(15)
+    plain = row_height_at(pictures, options, at) else continue
+    pictures[at].is_featured = true
+    featured = row_height_at(pictures, options, at) else continue
+    expect featured >= plain - 1e-6
+    if featured > plain * 1.2 { raised += 1 }
+  }
+
+  expect raised > 150
+}

@@ -270,7 +270,7 @@ proof fn ratios_grow(pictures: [Picture], start: Int, end: Int, later: Int) {
 // The prover only follows the rounding of floats whose range it knows.
 proof fn ratio_is_in_range(picture: Picture) { claim 4e-10 <= ratio(picture) <= 3e9 }
 
-proof fn ratios_are_in_range(pictures: [Picture], start: Int, end: Int) {
+pub proof fn ratios_are_in_range(pictures: [Picture], start: Int, end: Int) {
   require 0 <= start < end <= pictures.size, end - start <= max_pixels
   claim 4e-10 <= ratios_between(pictures, start, end) <= F64(end - start) * 4e9
   claim ratios_between(pictures, start, end) <= 1e19

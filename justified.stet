@@ -86,6 +86,10 @@ pub fn layout(pictures: [Picture], options: Options) -> Layout fails GroupTooWid
   claim if succeeds { rules.never_overlap(result.rectangles) }
   claim if succeeds { rules.ends_rightly(pictures, options, result) }
   claim if succeeds {
+    rules.are_rows(pictures, options, straying.row_ends(result.rectangles))
+  }
+
+  claim if succeeds {
     straying.stray_least(pictures, options, straying.row_ends(result.rectangles))
   }
 
