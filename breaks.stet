@@ -74,7 +74,6 @@ fn plan_rows(pictures: [Picture], options: Options) -> List<Plan> fails GroupToo
   var plans = List.filled(pictures.size, Plan { row_end: 0, cost: 0 })
   for start in reverse 0..pictures.size {
     invariant is_planned_from(pictures, options, plans, start)
-    invariant groups_fit_from(pictures, options, start)
 
     if start > 0 and pictures[start - 1].keep_with_next { continue }
     plans[start] = best_plan(pictures, ratios, options, start, plans)
@@ -210,7 +209,6 @@ fn best_plan(
 
     prove identical(width, width_at_target(pictures, options, start, end))
     prove identical(F64(room), room_for(end - start, options))
-    prove cost == cost_via(pictures, options, plans, start, end)
     if cost + tie_margin < least { (row_end, least) = (end, cost) }
   }
 

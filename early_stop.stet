@@ -39,7 +39,6 @@ pub proof fn longer_rows_have_the_cut(
     if is_row(pictures, options, start, later) { has_cut(pictures, options, start, later) }
   } by {
     ratios_grow(pictures, cut, end, later)
-    prove is_cut(pictures, options, start, cut, later)
   }
 }
 
@@ -92,10 +91,8 @@ proof fn cost_by_fullness(pictures: [Picture], options: Options, start: Int, end
     row_cost(pictures, options, start, end) >= rough_cost(x) - 100_000
   }
 
-  ratios_are_in_range(pictures, start, end)
   spec width = width_at_target(pictures, options, start, end)
   spec room = room_for(end - start, options)
-  prove 1e-10 <= width <= 1e29 and 1.0 <= room <= 3e9
   cost_is_rough(width, room)
 }
 
@@ -165,9 +162,6 @@ proof fn part_is_less_full(
   spec ratios = ratios_between(pictures, from, to)
   spec own_height = F64(target(options, has_featured(pictures, from, to)))
   spec own_room = room_for(to - from, options)
-  prove if has_featured(pictures, from, to) { has_featured(pictures, start, end) }
-  prove (to - from - 1) * options.gap <= (end - start - 1) * options.gap
-  prove F64(options.row_height) <= own_height <= height
   prove room <= own_room <= F64(options.width)
   fullness_grows(ratios, F64(options.row_height), F64(options.width), own_height, own_room)
   fullness_grows(ratios, own_height, own_room, height, room)
@@ -202,7 +196,6 @@ proof fn scaled_parts_add_up(
   claim left <= 1e30 and right <= 1e30 and left + right - 0.04 <= both * height / room <= 1e6
 
   prove (first + second) * 0.99999997 <= both
-  prove first * height / room + second * height / room - 0.035 <= both * height / room
 }
 
 // Whether two sums come to no more than a third, allowing for this many roundings.
@@ -227,14 +220,9 @@ proof fn ratios_add_up(pictures: [Picture], start: Int, cut: Int, end: Int) {
   ratios_are_in_range(pictures, start, cut)
   if end > cut {
     ratios_add_up(pictures, start, cut, end - 1)
-    ratio_is_in_range(pictures[end - 1])
     ratios_are_in_range(pictures, start, end - 1)
     spec second = ratios_between(pictures, cut, end - 1)
-    if end - 1 > cut {
-      ratios_are_in_range(pictures, cut, end - 1)
-    } else {
-      prove identical(second, 0.0)
-    }
+    if end - 1 > cut { ratios_are_in_range(pictures, cut, end - 1) }
 
     one_more_adds_up(
       first,
@@ -243,8 +231,6 @@ proof fn ratios_add_up(pictures: [Picture], start: Int, cut: Int, end: Int) {
       ratio(pictures[end - 1]),
       end - 1 - cut,
     )
-  } else {
-    prove identical(ratios_between(pictures, cut, end), 0.0)
   }
 }
 

@@ -44,7 +44,6 @@ proof fn rows_are_few(pictures: [Picture], options: Options, ends: [Int]) {
 
   if ends.size > 0 {
     spec earlier = ends[..ends.size - 1]
-    prove every i in 0..earlier.size { earlier[..i] == ends[..i] }
     rows_are_few(pictures, options, earlier)
   }
 }
@@ -57,7 +56,6 @@ proof fn cheap_rows_are_near(pictures: [Picture], options: Options, ends: [Int])
 
   if ends.last() is some(end) {
     spec earlier = ends[..ends.size - 1]
-    prove every i in 0..earlier.size { earlier[..i] == ends[..i] }
     cheap_rows_are_near(pictures, options, earlier)
     if end < pictures.size { cheap_row_is_near(pictures, options, reach(earlier), end) }
   }
@@ -84,15 +82,7 @@ proof fn cheap_height_is_near(ratios: F64, height: F64, room: F64) {
   spec amount = straying(ratios * height, room)
   spec x = ratios * height / room
   straying_is_as_documented(ratios * height, room)
-  prove 0.0 <= amount <= 1e40
-  small_amount(amount)
-  prove 1e-20 <= x <= 1e30
   near_one(x, amount)
-}
-
-proof fn small_amount(amount: F64) {
-  require 0.0 <= amount <= 1e40, trillionths(amount) <= 6_000_000_000
-  claim amount <= 0.0061
 }
 
 proof fn near_one(x: F64, amount: F64) {

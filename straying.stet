@@ -36,10 +36,6 @@ pub spec fn row_ends(rectangles: [Rectangle]) -> [Int] {
 pub proof fn one_more_row(above: [Rectangle], row: [Rectangle]) {
   require row.size > 0 and row[0].x == 0 and every i in 1..row.size { row[i].x > 0 }
   claim row_ends(above + row) == row_ends(above) + [above.size + row.size]
-
-  prove (above + row)[above.size].x == 0
-  prove (above + row).find_last_where(rectangle => rectangle.x == 0) == above.size
-  prove (above + row)[..above.size] == above
 }
 
 // How far the rows that end at these positions stray, in trillionths.

@@ -35,7 +35,6 @@ proof fn no_rows_beat_the_plan(pictures: [Picture], options: Options, plans: [Pl
 
   if ends.last() is some(end) {
     spec earlier = ends[..ends.size - 1]
-    prove every i in 0..earlier.size { earlier[..i] == ends[..i] }
     no_rows_beat_the_plan(pictures, options, plans, earlier)
     no_row_beats_the_plan(pictures, options, plans, reach(earlier), end)
   }
@@ -55,7 +54,6 @@ proof fn no_row_beats_the_plan(
   claim cost_from(plans, start) <= cost_via(pictures, options, plans, start, end) + tie_margin
   decreases end - start
 
-  prove is_best(pictures, options, plans, start, plans[start])
   prove every cut in start + 1..end {
     if is_cut(pictures, options, start, cut, end) {
       cost_from(plans, start) <= cost_via(pictures, options, plans, start, end) + tie_margin
