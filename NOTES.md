@@ -4,6 +4,7 @@
 - **How does a featured picture get "more room" among rows of "nearly equal height"?** A picture keeps its proportions and sits in one row, so it can only grow if its row does. A row with a featured picture therefore aims at a taller target, and its neighbors grow with it. That's an aim and not a promise: a featured panorama can't be wider than the container.
 - **What does "stray least overall" measure?** Here, ratios and not pixels, so that half the target is as bad as double. With squared pixels, one row of a thousand specks would cost less than a few hundred good rows.
 - **What is "within a pixel"?** Here, that moving one side of the rectangle by at most a pixel would make its proportions exact. It can't always be the width: a 10:1 panorama alone in 1005 pixels is 100 or 101 high, and so 5 pixels from its exact width.
+- **Is a gallery refused only if no breaks at all could lay it out?** Not quite. `TooTall` goes by the breaks that stray least, and doesn't look for worse ones that would be shorter. That takes a gallery 2⁶³ pixels tall.
 
 ## Rules that must always hold
 1. Every full row, gaps included, is exactly as wide as the container.

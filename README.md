@@ -51,7 +51,7 @@ Sizes are whole numbers from 1 to 2³¹ − 1, and the gap may be 0. Building a 
 `layout` fails with `GroupTooWide { first }` if a group can't fit in a row even at a pixel for each picture, and with `TooTall` if the gallery's height wouldn't fit in an Int.
 
 ## How the rows are chosen
-A row's exact height is the one at which its pictures and gaps fill the container. The row strays by `height / target + target / height − 2`, so half the target is as bad as double. The breaks are those with the least total over the whole gallery, which means that adding a picture at the end can change earlier rows.
+A row's exact height is the one at which its pictures and gaps fill the container. The row strays by `height / target + target / height − 2`, so half the target is as bad as double. The breaks are those with the least total over the whole gallery, which means that adding a picture at the end can change earlier rows. Totals within 10⁻⁹ of each other count as a tie.
 
 A last row that would have to grow to fill the container stays at its target, lines up on the left, and counts as not straying. If it's too wide, it shrinks to fit like any other row.
 
@@ -65,9 +65,25 @@ For every gallery that's laid out:
 - Pictures that belong together share a row.
 - The last row is never taller than its target, and is exactly at it if it's short. `is_last_row_short` and `height` are true to the rectangles.
 
-`layout` always ends, and never panics. It only fails with `GroupTooWide` for a group that can't fit, and with `TooTall` if the pictures' given heights times the container's width, plus a gap for each, add up to over 2⁶².
+`layout` always ends, and never panics. It fails with `GroupTooWide` exactly when some group can't fit, and names the last such group. It only fails with `TooTall` if the pictures' given heights times the container's width, plus a gap for each, add up to over 2⁶².
+
+About the choice of breaks:
+- No other breaks stray less than a layout's, by more than 10⁻⁹ for each of their rows. Every row with a featured picture is measured against the featured height.
+- So if a gallery of up to a million pictures has any breaks that stray by at most 0.005 in all, each row but the last has an exact height within a tenth of its own target.
+
+Where those two stop:
+- The first is for galleries of up to ten million pictures.
+- The other breaks don't include those that squeeze a row to under a millionth of its target, when that row has a place where it could be broken.
+- A row's straying is worked out in floats, and rounded down to a trillionth. Only the adding up of rows is exact. straying.stet has the definitions.
+
+## What's checked as it runs
+A size that's out of range, or a featured height below the row height, panics where the Picture or Options is built. Tests try each field just inside and outside its limits.
 
 ## What's only tested
-- That no other breaks stray less, and so that featured pictures get taller rows. Tests compare the breaks with every possible set for up to 10 pictures, and with a search of every possible row for 100. Costs are floats, and those within 10⁻⁹ of each other count as a tie.
-- That a full row's height is the whole number nearest its exact one at which the proportions can be kept.
+- That no other breaks stray less by the formula above, worked out separately, and with squeezed rows allowed. Tests compare the breaks with every possible set for up to 10 pictures, and with a search of every possible row for 100 ordinary pictures and for 40 of any shapes and heights. No test has over a million pictures.
+- That of two sets of breaks that tie, the one with fewer pictures in earlier rows wins. It's proved for each row by itself, taking the rows after it as chosen.
+- That featuring just one of a gallery's pictures never lowers its row, if that isn't the last row before or after.
+- That a full row's height is the whole number nearest its exact one at which the proportions can be kept, for rows of ordinary sizes. The exact height is a float, so one near 2⁵³ pixels can be further off.
+- That a last row is full exactly when its widths, rounded up at the target, would reach the edge.
 - That in a million ordinary pictures, nine rows in ten are within a tenth of their target (test/large.stet).
+- That the example above prints what's shown, and that `stet add` has no warning about the package (test/add.sh).
