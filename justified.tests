@@ -33,6 +33,26 @@ test "a last row that reaches the edge isn't short" {
   expect gallery.height == 100 and not gallery.is_last_row_short
 }
 
+test "a short last row of narrow pictures isn't stretched to the edge" {
+  // These are 6.25 wide at the target, so together they lack 112.5.
+  spines = List.filled(150, Picture { width: 1, height: 8 })
+  gallery = layout(spines, Options { width: 1050, row_height: 50 })
+  expect gallery.is_last_row_short
+  expect gallery.rectangles.all(place => place.width == 6 and place.height == 50)
+}
+
+test "a last row that lacks less than a pixel for each picture is still short" {
+  gallery = layout(List.filled(12, portrait), Options { width: 1608, row_height: 200 })
+  expect gallery.is_last_row_short and gallery.rectangles.all(place => place.width == 133)
+}
+
+test "a short last row isn't stretched to the edge by widths that all round up" {
+  // These are 22.5 wide at the target, and would fill the container at 23 each.
+  stories = List.filled(40, Picture { width: 9, height: 16 })
+  gallery = layout(stories, Options { width: 920, row_height: 40 })
+  expect gallery.is_last_row_short and gallery.rectangles.sum(place => place.width) == 900
+}
+
 test "a gap that's wider than the container leaves a picture in each row" {
   gallery = layout([square, square], Options { width: 50, row_height: 100, gap: 60 })
   expect gallery.rectangles == [
