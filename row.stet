@@ -3,7 +3,7 @@
 must not panic
 
 import ./justified { Gap, Picture, Pixels, Rectangle, max_pixels }
-import ./rules { is_beside, keeps_proportions, never_overlap }
+import ./rules { fill_the_room, is_beside, keeps_proportions, never_overlap }
 import ./shares { share_out }
 import ./widths { Height, Rounding, width_at }
 
@@ -65,6 +65,7 @@ pub fn full_row(pictures: [Picture], room: Pixels) -> Row {
 pub fn last_row(pictures: [Picture], room: Pixels, target: Height) -> Row {
   proved require 1 <= pictures.size <= room
   claim result.shows(pictures) and result.widths.sum() <= room and result.height <= target
+  claim (result.widths.sum() == room) == fill_the_room(pictures, target, room)
   claim if result.widths.sum() < room { result.height == target }
 
   // Rounding up means that a row which fits exactly can't be left a pixel short.

@@ -129,3 +129,28 @@ test "a last row that's shrunk gets the nearest height that isn't above its targ
     }
   }
 }
+
+type Copies = Int where 1 <= it <= 60
+type Target = Int where 1 <= it <= 300
+
+// Copies of a picture all round the same way, so their errors add up.
+test "a last row is full just if its exact width is within half a pixel of the edge" (
+  sides: (Side, Side),
+  copies: Copies,
+  others: List<(Side, Side)>,
+  target: Target,
+) {
+  pictures = (List.filled(copies, sides) + others.first_items(5)).map(((width, height)) => Picture {
+    width,
+    height,
+  })
+
+  exact = pictures.sum(picture => max(F64(picture.width * target) / F64(picture.height), 1.0))
+  middle = exact.to_int_clamped(1, max_pixels)
+  for room in max(middle - 2, pictures.size)..=middle + pictures.size + 1 {
+    lack = F64(room) - exact
+    is_full = last_row(pictures, room, target).widths.sum() == room
+    if lack < 0.5 - 1e-6 { expect is_full }
+    if lack > 0.5 + 1e-6 { expect not is_full }
+  }
+}

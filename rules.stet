@@ -1,6 +1,7 @@
 // The terms that the package's claims are written in. They call none of the code that they judge.
 
 import ./justified { Layout, Options, Picture, Rectangle }
+import ./straying { target }
 
 // Whether moving one side by at most a pixel would make the proportions exact.
 pub spec fn keeps_proportions(picture: Picture, width: Int, height: Int) -> Bool {
@@ -78,25 +79,37 @@ pub spec fn ends_rightly(pictures: [Picture], options: Options, layout: Layout) 
     and is_not_blown_up(pictures, options, layout.rectangles)
 }
 
-// Whether the last row is at its target height, or else was shrunk to the container's width.
+// Whether the last row is full just if its pictures are wide enough at its target height. If so it
+// may have been shrunk, and otherwise it's at the target.
 pub spec fn is_not_blown_up(
   pictures: [Picture],
   options: Options,
   rectangles: [Rectangle],
 ) -> Bool {
   last = rectangles.last() else return true
-  is_featured = any i in 0..min(pictures.size, rectangles.size) {
-    rectangles[i].y == last.y and pictures[i].is_featured
-  }
+  start = rectangles.find_last_where(each => each.x == 0) else return false
+  if start >= pictures.size { return false }
 
-  featured_height = if options.featured_height is some(given) {
-    Int(given)
+  row = pictures[start..]
+  height = target(options, row.any(picture => picture.is_featured))
+  if fill_the_room(row, height, options.width - (row.size - 1) * options.gap) {
+    last.height <= height and last.x + last.width == options.width
   } else {
-    options.row_height + (options.row_height + 1) / 2
+    last.height == height and last.x + last.width < options.width
   }
+}
 
-  target = if is_featured { featured_height } else { options.row_height }
-  last.height == target or (last.height < target and last.x + last.width == options.width)
+// Whether the pictures come within half a pixel of filling the room at this height, before their
+// widths are rounded. None counts for less than a pixel.
+pub spec fn fill_the_room(pictures: [Picture], height: Int, room: Int) -> Bool {
+  pictures.sum(picture => max(exact_width(picture, height), pixel)) + pixel / 2 >= room * pixel
+}
+
+// Exact widths are in parts of a pixel, so fine that the longest row loses under half a pixel.
+const pixel = 1 << 32
+
+spec fn exact_width(picture: Picture, height: Int) -> Int {
+  picture.width * height * pixel / picture.height
 }
 
 // Whether each rectangle is wholly to the right of, or below, every one that comes before it.
