@@ -19,5 +19,5 @@
 - Of two sets of breaks that stray equally, the one whose earlier rows hold fewer pictures wins.
 - A mark that keeps the last picture with the next one is ignored, so that any page of a longer gallery can be laid out.
 - If several groups are too wide, the failure names the last of them.
-- A last row counts as full if rounding its pictures' widths up at the target height would reach the edge.
+- In a short last row, each width is rounded to the nearest pixel. If that would reach the edge, the row's total is rounded instead.
 - An empty gallery has no rectangles, a height of 0 and no short row.

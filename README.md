@@ -53,7 +53,7 @@ Sizes are whole numbers from 1 to 2³¹ − 1, and the gap may be 0. Building a 
 ## How the rows are chosen
 A row's exact height is the one at which its pictures and gaps fill the container. The row strays by `height / target + target / height − 2`, so half the target is as bad as double. The breaks are those with the least total over the whole gallery, which means that adding a picture at the end can change earlier rows. Totals within 10⁻⁹ of each other count as a tie.
 
-A last row that would have to grow to fill the container stays at its target, lines up on the left, and counts as not straying. If it's too wide, it shrinks to fit like any other row.
+A last row that would have to grow to fill the container stays at its target, lines up on the left, and counts as not straying. If it's too wide, it shrinks to fit like any other row. One that's within half a pixel of the edge counts as full.
 
 The time grows with the number of pictures times the number in a row. A million pictures at six to a row take about 0.2 s, and at 200 to a row about 2 s.
 
@@ -63,6 +63,7 @@ For every gallery that's laid out:
 - Each picture has one rectangle, in reading order. Those in a row have the same top and height, and the gaps are exact. None overlaps another or leaves the container.
 - Each rectangle is at least a pixel each way, and moving one of its sides by at most a pixel would make its proportions exact.
 - Pictures that belong together share a row.
+- The last row is short exactly when its pictures, at the target height and before rounding, stop over half a pixel from the edge. Each counts as at least a pixel wide, and is measured to 2⁻³² of one.
 - The last row is never taller than its target, and is exactly at it if it's short. `is_last_row_short` and `height` are true to the rectangles.
 
 `layout` always ends, and never panics. It fails with `GroupTooWide` exactly when some group can't fit, and names the last such group. It only fails with `TooTall` if the pictures' given heights times the container's width, plus a gap for each, add up to over 2⁶².
@@ -84,6 +85,6 @@ A size that's out of range, or a featured height below the row height, panics wh
 - That of two sets of breaks that tie, the one with fewer pictures in earlier rows wins. It's proved for each row by itself, taking the rows after it as chosen.
 - That featuring just one of a gallery's pictures never lowers its row, if that isn't the last row before or after.
 - That a full row's height is the whole number nearest its exact one at which the proportions can be kept, for rows of ordinary sizes. The exact height is a float, so one near 2⁵³ pixels can be further off.
-- That a last row is full exactly when its widths, rounded up at the target, would reach the edge.
+- That a short last row's widths are the nearest whole numbers, unless those would reach the edge.
 - That in a million ordinary pictures, nine rows in ten are within a tenth of their target (test/large.stet).
 - That the example above prints what's shown, and that `stet add` has no warning about the package (test/add.sh).

@@ -5,7 +5,7 @@ must not panic
 import ./justified { Gap, Picture, Pixels, Rectangle, max_pixels }
 import ./rules { fill_the_room, is_beside, keeps_proportions, never_overlap }
 import ./shares { share_out }
-import ./widths { Height, Rounding, width_at }
+import ./widths { Height, Rounding, exact_width_is_allowed, parts_at, parts_per_pixel, width_at }
 
 pub data Row { height: Height, widths: List<Int> }
 
@@ -68,16 +68,52 @@ pub fn last_row(pictures: [Picture], room: Pixels, target: Height) -> Row {
   claim (result.widths.sum() == room) == fill_the_room(pictures, target, room)
   claim if result.widths.sum() < room { result.height == target }
 
-  // Rounding up means that a row which fits exactly can't be left a pixel short.
-  if total_width(pictures, target, :up) >= room { return fill(pictures, room, target) }
-  Row { height: target, widths: pictures.map(picture => Int(width_at(picture, target, :nearest))) }
+  natural = natural_width(pictures, target)
+  if natural >= room { return fill(pictures, room, target) }
+
+  // If many widths round up, they can reach the edge though the row is short.
+  nearest = total_width(pictures, target, :nearest)
+  scale(pictures, if nearest < room { nearest } else { natural }, target)
+}
+
+// How wide the pictures are together at this height. Only their total is rounded, since the errors
+// in their own widths would add up to as much as a pixel each.
+fn natural_width(pictures: [Picture], height: Height) -> Int {
+  proved require pictures.size <= max_pixels
+  claim every room: Pixels { (result >= room) == fill_the_room(pictures, height, room) }
+  claim width_sum(pictures, height, :narrowest) <= result <= width_sum(pictures, height, :widest)
+
+  proof parts_add_up(pictures, height)
+  parts = pictures.sum(picture => i128(parts_at(picture, height)))
+  Int((parts + parts_per_pixel / 2) / parts_per_pixel)
+}
+
+proof fn parts_add_up(pictures: [Picture], height: Height) {
+  spec parts = pictures.sum(picture => i128(parts_at(picture, height)))
+
+  claim width_sum(pictures, height, :narrowest) * parts_per_pixel <= parts
+  claim parts <= width_sum(pictures, height, :widest) * parts_per_pixel
+
+  decreases pictures.size
+
+  if pictures.last() is some(last) {
+    parts_add_up(pictures[..pictures.size - 1], height)
+    exact_width_is_allowed(last, height)
+  }
 }
 
 fn fill(pictures: [Picture], room: Pixels, max_height: Height) -> Row {
   proved require pictures.size <= room <= width_sum(pictures, max_height, :widest)
   claim result.shows(pictures) and result.widths.sum() == room and result.height <= max_height
 
-  height = filling_height(pictures, room, max_height)
+  scale(pictures, room, filling_height(pictures, room, max_height))
+}
+
+// Rounds the pictures' widths at this height, so that they add up to the room.
+fn scale(pictures: [Picture], room: Pixels, height: Height) -> Row {
+  proved require pictures.size <= room and can_fill(pictures, room, height)
+  claim result.shows(pictures) and result.widths.sum() == room and result.height == height
+
   nearest = pictures.map(picture => width_at(picture, height, :nearest))
   shares = if nearest.sum() <= room {
     share_out(room, nearest, pictures.map(picture => width_at(picture, height, :widest)))

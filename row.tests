@@ -122,8 +122,8 @@ test "a last row that's shrunk gets the nearest height that isn't above its targ
     for room in pictures.size..=70 {
       row = last_row(pictures, room, target)
 
-      // It's full exactly when its widths, rounded up at the target, would reach the edge.
-      is_full = 6 * (9 * target).ceil_div(16) + 1 >= room
+      // It's full exactly when it's within half a pixel of the edge, with at least a pixel each.
+      is_full = 6 * max(9 * target, 16) + 16 + 8 >= room * 16
       expect (row.widths.sum() == room) == is_full
       if is_full { expect_nearest(pictures, room, row.height, target) }
     }

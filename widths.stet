@@ -13,27 +13,40 @@ pub type Height = Int where it >= 1
 
 // The ways to turn a picture's exact width into whole pixels, from narrowest to widest. The first
 // and last are as far as it can go and still be within a pixel of its proportions.
-pub type Rounding = narrowest | nearest | up | widest
+pub type Rounding = narrowest | nearest | widest
 
 pub fn width_at(picture: Picture, height: Height, rounding: Rounding) -> Width {
   // These are in units of 1 / picture.height of a pixel.
   exact = i128(picture.width) * height
   tolerance = max(picture.width, picture.height)
-  almost_one = picture.height - 1
   biased = match rounding {
-    :narrowest => exact - tolerance + almost_one
+    :narrowest => exact - tolerance + picture.height - 1
     :nearest => exact + picture.height / 2
-    :up => exact + almost_one
     :widest => exact + tolerance
   }
 
   Int((biased / picture.height).clamp(1, too_wide))
 }
 
+// A row's exact width is added up in parts of a pixel, so fine that it loses under half a pixel.
+pub const parts_per_pixel: i128 = 1 << 32
+
+pub type Parts = i128 where parts_per_pixel <= it <= too_wide * parts_per_pixel
+
+// A picture's width before it's rounded to pixels, with the same limits as a Width.
+pub fn parts_at(picture: Picture, height: Height) -> Parts {
+  exact = i128(picture.width) * height * parts_per_pixel / picture.height
+  exact.clamp(parts_per_pixel, too_wide * parts_per_pixel)
+}
+
 pub proof fn roundings_are_in_order(picture: Picture, height: Height) {
   claim width_at(picture, height, :narrowest) <= width_at(picture, height, :nearest)
-  claim width_at(picture, height, :nearest) <= width_at(picture, height, :up)
-  claim width_at(picture, height, :up) <= width_at(picture, height, :widest)
+  claim width_at(picture, height, :nearest) <= width_at(picture, height, :widest)
+}
+
+pub proof fn exact_width_is_allowed(picture: Picture, height: Height) {
+  claim width_at(picture, height, :narrowest) * parts_per_pixel <= parts_at(picture, height)
+  claim parts_at(picture, height) <= width_at(picture, height, :widest) * parts_per_pixel
 }
 
 pub proof fn allowed_widths_keep_proportions(picture: Picture, width: Int, height: Height) {
