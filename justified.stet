@@ -110,9 +110,9 @@ pub fn layout(pictures: [Picture], options: Options) -> Layout fails GroupTooWid
 
     // The rows so far are a good layout by themselves.
     invariant rules.keep_their_shapes(pictures, rectangles)
-    invariant rules.form_justified_rows(rectangles, options)
+    invariant rules.form_justified_rows(rectangles, options)  // Only the last may be short.
     invariant rules.keep_groups(pictures, rectangles)  // Rows only end where a break is allowed.
-    invariant rules.never_overlap(rectangles)          // Each new row goes below the bottom.
+    invariant rules.never_overlap(rectangles)  // Each new row goes below the bottom.
     invariant if rectangles.size < pictures.size {
       bottom <= rules.height_bound(pictures[..rectangles.size], options)
     }
