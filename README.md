@@ -46,7 +46,7 @@ demo/main.stet draws a larger gallery. To see it, run `stet build demo/main.stet
 | `Options.gap` | The space between pictures and between rows, 0 by default. There's none around the edges |
 | `Options.featured_height` | The height that a row with a featured picture aims at. It can't be below `row_height`, and by default is half as tall again, rounded up |
 
-Sizes are whole numbers from 1 to 2³¹ − 1, and the gap may be 0. Building a Picture or Options from anything else panics, as does a featured height below the row height. So check a size that comes from outside with `Pixels.of(n)`, which returns none for a bad one.
+Sizes are whole numbers from 1 to 2³¹ − 1, and the gap may be 0. Building a Picture or Options from anything else panics, as does a featured height below the row height. So check a size that comes from outside with `Pixels.of(n)`, or a gap with `Gap.of(n)`, which return none for a bad one, and compare the two heights yourself.
 
 `layout` fails with `GroupTooWide { first }` if a group can't fit in a row even at a pixel for each picture, and with `TooTall` if the gallery's height wouldn't fit in an Int.
 
@@ -55,7 +55,7 @@ A row's exact height is the one at which its pictures and gaps fill the containe
 
 A last row that would have to grow to fill the container stays at its target, lines up on the left, and counts as not straying. If it's too wide, it shrinks to fit like any other row. One that's within half a pixel of the edge counts as full.
 
-The time grows with the number of pictures times the number in a row. A million pictures at six to a row take about 0.2 s, and at 200 to a row about 2 s.
+The time grows with the number of pictures times the number that fit in a row at `row_height`. A million pictures at six to a row take about 0.2 s, and at 200 to a row about 2 s. A container so wide that 80,000 share one row takes about 20 s.
 
 ## What's proved
 For every gallery that's laid out:
@@ -73,6 +73,7 @@ About the choice of breaks:
 - So if a gallery of up to a million pictures has any breaks that stray by at most 0.005 in all, each row but the last has an exact height within a tenth of its own target.
 
 Where those two stop:
+- They go by exact heights. A picture that would be under a pixel wide is drawn a whole pixel wide, so a row with many of those is drawn lower than its exact height.
 - The first is for galleries of up to ten million pictures.
 - The other breaks don't include those that squeeze a row to under a millionth of its target, when that row has a place where it could be broken.
 - A row's straying is worked out in floats, and rounded down to a trillionth. Only the adding up of rows is exact. straying.stet has the definitions.
@@ -83,7 +84,7 @@ A size that's out of range, or a featured height below the row height, panics wh
 ## What's only tested
 - That no other breaks stray less by the formula above, worked out separately, and with squeezed rows allowed. Tests compare the breaks with every possible set for up to 10 pictures, and with a search of every possible row for 100 ordinary pictures and for 40 of any shapes and heights. No test has over a million pictures.
 - That of two sets of breaks that tie, the one with fewer pictures in earlier rows wins. It's proved for each row by itself, taking the rows after it as chosen.
-- That featuring just one of a gallery's pictures never lowers its row, if that isn't the last row before or after.
+- That featuring a picture never lowers its row, if no other picture is featured and that isn't the last row before or after.
 - That a full row's height is the whole number nearest its exact one at which the proportions can be kept, for rows of ordinary sizes. The exact height is a float, so one near 2⁵³ pixels can be further off.
 - That a short last row's widths are the nearest whole numbers, unless those would reach the edge.
 - That in a million ordinary pictures, nine rows in ten are within a tenth of their target (test/large.stet).
