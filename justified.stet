@@ -5,6 +5,7 @@ pub module
 must not panic
 
 import ./breaks
+import ./growing
 import ./row
 import ./rules
 import ./straying
@@ -71,6 +72,12 @@ pub data TooTall {}
 TooTall is Shown {
   fn text(self) -> Text { "the gallery would be 2^63 pixels tall or more" }
 }
+
+// For a gallery that takes its pictures in batches.
+pub type GrowingGallery = growing.GrowingGallery
+pub type OpenRows = growing.OpenRows
+pub type Growth = growing.Growth
+pub type Bookmark = growing.Bookmark
 
 // Breaks the pictures into the rows that stray least from the target height, and places them.
 pub fn layout(pictures: [Picture], options: Options) -> Layout fails GroupTooWide | TooTall {

@@ -1,0 +1,157 @@
+import sim
+import tasks
+
+const square = Picture { width: 1, height: 1 }
+const paired = Picture { ..square, keep_with_next: true }
+const featured = Picture { ..square, is_featured: true }
+
+// Three squares fill a row of either.
+const gapped = Options { width: 620, row_height: 200, gap: 10 }
+const gapless = Options { width: 600, row_height: 200 }
+
+fn squares(count: Size) -> List<Picture> { List.filled(count, square) }
+
+fn row_of_squares(count: Size, y: Int, side: Int = 200, gap: Int = 10) -> List<Rectangle> {
+  List.filled_by(count, at => Rectangle { x: at * (side + gap), y, width: side, height: side })
+}
+
+test "all but the last two rows settle, and an empty batch changes nothing" {
+  var gallery = GrowingGallery.new(gapped)
+  expect gallery.bookmark() == Bookmark { settled_count: 0, bottom: 0 }
+  expect gallery.add(squares(7)) == Growth {
+    first: 0,
+    settled: row_of_squares(3, 0),
+    open: row_of_squares(3, 210) + row_of_squares(1, 420),
+    height: 620,
+    is_last_row_short: true,
+  }
+
+  expect gallery.bookmark() == Bookmark { settled_count: 3, bottom: 200 }
+
+  second = gallery.add(squares(3))
+  expect second == Growth {
+    first: 3,
+    settled: row_of_squares(3, 210),
+    open: row_of_squares(3, 420) + row_of_squares(1, 630),
+    height: 830,
+    is_last_row_short: true,
+  }
+
+  expect gallery.bookmark() == Bookmark { settled_count: 6, bottom: 410 }
+  expect gallery.add([]) == Growth { ..second, first: 6, settled: [] }
+  expect gallery.bookmark() == Bookmark { settled_count: 6, bottom: 410 }
+}
+
+test "a gallery with no pictures yet has no rows" {
+  var gallery = GrowingGallery.new(gapped)
+  expect gallery.add([])
+    == Growth { first: 0, settled: [], open: [], height: 0, is_last_row_short: false }
+}
+
+test "a settled row stays, though the whole gallery would be broken another way" {
+  pictures = [(3, 1), (1, 2), (3, 2), (2, 1)].map(((width, height)) => Picture { width, height })
+  var gallery = GrowingGallery.new(gapless, open_rows: 1)
+  growth = gallery.add(pictures[..3])
+  expect growth.settled == [Rectangle { x: 0, y: 0, width: 600, height: 200 }]
+  expect growth.open == [
+    Rectangle { x: 0, y: 200, width: 100, height: 200 },
+    Rectangle { x: 100, y: 200, width: 300, height: 200 },
+  ]
+
+  expect gallery.add(pictures[3..]) == Growth {
+    first: 1,
+    settled: [],
+    open: [
+      Rectangle { x: 0, y: 200, width: 75, height: 150 },
+      Rectangle { x: 75, y: 200, width: 225, height: 150 },
+      Rectangle { x: 300, y: 200, width: 300, height: 150 },
+    ],
+    height: 350,
+    is_last_row_short: false,
+  }
+
+  expect layout(pictures, gapless).rectangles.map(place => (place.y, place.height))
+    == [(0, 171), (0, 171), (171, 171), (171, 171)]
+}
+
+test "a picture that's kept with the next shares a row with the first of a later batch" {
+  var gallery = GrowingGallery.new(gapless, open_rows: 1)
+  growth = gallery.add([square, square, paired])
+  expect growth.settled.is_empty() and growth.open == row_of_squares(3, 0, gap: 0)
+  expect gallery.bookmark() == Bookmark { settled_count: 0, bottom: 0 }
+
+  expect gallery.add(squares(2)) == Growth {
+    first: 0,
+    settled: row_of_squares(4, 0, side: 150, gap: 0),
+    open: row_of_squares(1, 150),
+    height: 350,
+    is_last_row_short: true,
+  }
+
+  expect gallery.bookmark() == Bookmark { settled_count: 4, bottom: 150 }
+}
+
+test "an open row takes the featured height once a featured picture joins it" {
+  var gallery = GrowingGallery.new(gapless, open_rows: 1)
+  growth = gallery.add(squares(4))
+  expect growth.settled == row_of_squares(3, 0, gap: 0) and growth.open == row_of_squares(1, 200)
+  expect gallery.add([featured]) == Growth {
+    first: 3,
+    settled: [],
+    open: row_of_squares(2, 200, side: 300, gap: 0),
+    height: 500,
+    is_last_row_short: false,
+  }
+}
+
+test "a group that's too wide is named by its place in the whole gallery, and changes nothing" {
+  var gallery = GrowingGallery.new(gapped)
+  _ = gallery.add(squares(6) + [paired])
+  expect gallery.add(List.filled(57, paired)) fails GroupTooWide { first: 6 }
+  expect gallery.add(squares(2)) == Growth {
+    first: 3,
+    settled: [],
+    open: row_of_squares(3, 210) + row_of_squares(3, 420),
+    height: 620,
+    is_last_row_short: false,
+  }
+}
+
+test "a last group that's full and still marked leaves room for no batch" {
+  var gallery = GrowingGallery.new(gapped)
+  expect gallery.add(List.filled(57, paired)).open.size == 57
+  expect gallery.add([square]) fails GroupTooWide { first: 0 }
+  expect gallery.add([]).open.size == 57
+}
+
+test "a batch that would take the positions past 2^56 is refused" {
+  var gallery = GrowingGallery {
+    options: gapped,
+    open_rows: 1,
+    settled_count: (1 << 56) - 4,
+    bottom: 200,
+  }
+
+  expect gallery.add(squares(5)) fails TooTall {}
+  expect gallery.add(squares(4)).settled.size == 3
+}
+
+fn beginning_panics(open_rows: Int) -> Bool {
+  sim.allow_panics(1)
+  _ = tasks.isolated(() => GrowingGallery.new(gapped, open_rows)) catch report {
+    return report.reason is :panic
+  }
+
+  false
+}
+
+test "less than one open row is turned away like a bad size" {
+  open_rows = each(Int.min_value(), -1, 0)
+  expect OpenRows.of(open_rows) is none and beginning_panics(open_rows)
+}
+
+test "with more open rows than it has rows, a gallery is laid out whole" {
+  var gallery = GrowingGallery.new(gapped, Int.max_value())
+  _ = gallery.add(squares(20))
+  expect gallery.add(squares(20)).open == layout(squares(40), gapped).rectangles
+}
