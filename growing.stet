@@ -7,12 +7,23 @@ import ./justified { GroupTooWide, Options, Picture, Rectangle, TooTall, layout 
 // How many rows at the bottom of a growing gallery may still move.
 pub type OpenRows = Int where it >= 1
 
-// How far a growing gallery has settled.
+// How far a growing gallery has settled. It can hold any numbers, since `resume` checks them.
 pub data Bookmark {
   // How many pictures are settled, which is also the position of the first one that isn't.
   settled_count: Int,
   // The bottom of the last settled row, or 0 if there's none.
   bottom: Int,
+}
+
+// This leaves a gallery that's resumed plenty of room to count in.
+const max_bookmarked = 1_000_000_000_000_000
+
+pub data BadBookmark {}
+
+BadBookmark is Shown {
+  fn text(self) -> Text {
+    "a bookmark's numbers must be both 0 or both positive, with at most 10^15 pictures settled"
+  }
 }
 
 // What a batch did. Positions and coordinates are those of the whole gallery.
@@ -40,6 +51,19 @@ pub type GrowingGallery {
 
 pub fn GrowingGallery.new(options: Options, open_rows: OpenRows = 2) -> GrowingGallery {
   GrowingGallery { options, open_rows }
+}
+
+// Begins below a bookmark's settled rows. Give it the same options and open rows as the gallery
+// that made the bookmark, and add the pictures from position `settled_count` on.
+pub fn GrowingGallery.resume(
+  bookmark: Bookmark,
+  options: Options,
+  open_rows: OpenRows = 2,
+) -> GrowingGallery fails BadBookmark {
+  Bookmark { settled_count, bottom } = bookmark
+  if settled_count < 0 or settled_count > max_bookmarked or bottom < 0 { fail BadBookmark {} }
+  if (settled_count == 0) != (bottom == 0) { fail BadBookmark {} }
+  GrowingGallery { options, open_rows, settled_count, bottom }
 }
 
 pub fn GrowingGallery.bookmark(self) -> Bookmark {

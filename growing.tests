@@ -155,3 +155,75 @@ test "with more open rows than it has rows, a gallery is laid out whole" {
   _ = gallery.add(squares(20))
   expect gallery.add(squares(20)).open == layout(squares(40), gapped).rectangles
 }
+
+fn resumed(settled_count: Int, bottom: Int) -> GrowingGallery {
+  GrowingGallery.resume(Bookmark { settled_count, bottom }, gapped)
+}
+
+test "a gallery goes on from a bookmark" {
+  var gallery = resumed(3, 200)
+  expect gallery.add([])
+    == Growth { first: 3, settled: [], open: [], height: 200, is_last_row_short: false }
+  expect gallery.add(squares(7)) == Growth {
+    first: 3,
+    settled: row_of_squares(3, 210),
+    open: row_of_squares(3, 420) + row_of_squares(1, 630),
+    height: 830,
+    is_last_row_short: true,
+  }
+}
+
+test "the first bookmark begins at the top" { expect resumed(0, 0) == GrowingGallery.new(gapped) }
+
+const quadrillion = 10.pow(15)
+
+test "a bookmark is refused if a number is negative, just one is 0, or the count is too large" {
+  (count, bottom) = each(
+    (-1, 200),
+    (3, -1),
+    (-1, -1),
+    (0, 200),
+    (3, 0),
+    (quadrillion + 1, 200),
+    (Int.max_value(), 200),
+    (Int.min_value(), Int.min_value()),
+  )
+
+  expect resumed(count, bottom) fails BadBookmark {}
+}
+
+test "a refused bookmark says what a good one is" {
+  expect "{BadBookmark {}}"
+    == "a bookmark's numbers must be both 0 or both positive, with at most 10^15 pictures settled"
+}
+
+test "a gallery counts on from the largest bookmark" {
+  var gallery = resumed(quadrillion, 200)
+  expect gallery.add(squares(7)).first == quadrillion
+  expect gallery.bookmark() == Bookmark { settled_count: quadrillion + 3, bottom: 410 }
+  expect gallery.add(List.filled(58, paired)) fails GroupTooWide { first: quadrillion + 7 }
+}
+
+test "a gallery may be 2^63 - 1 pixels tall, and no more" {
+  var gallery = resumed(3, Int.max_value() - 210)
+  expect gallery.add([square]).height == Int.max_value()
+
+  // The gap alone is too much for the last two.
+  bottom = Int.max_value() - each(209, 9, 0)
+  gallery = resumed(3, bottom)
+  expect gallery.add([square]) fails TooTall {}
+  expect gallery.bookmark() == Bookmark { settled_count: 3, bottom }
+  expect gallery.add([]).height == bottom
+}
+
+test "a batch that's too tall keeps the open rows, ready for another" {
+  var gallery = resumed(3, Int.max_value() - 210)
+  _ = gallery.add([square])
+  expect gallery.add(squares(9)) fails TooTall {}
+  expect gallery.add(squares(2)).open == row_of_squares(3, Int.max_value() - 200)
+}
+
+test "a batch that's too tall and has a group too wide is refused for the group" {
+  var gallery = resumed(3, Int.max_value())
+  expect gallery.add([square] + List.filled(58, paired)) fails GroupTooWide { first: 4 }
+}

@@ -78,6 +78,7 @@ pub type GrowingGallery = growing.GrowingGallery
 pub type OpenRows = growing.OpenRows
 pub type Growth = growing.Growth
 pub type Bookmark = growing.Bookmark
+pub type BadBookmark = growing.BadBookmark
 
 // Breaks the pictures into the rows that stray least from the target height, and places them.
 pub fn layout(pictures: [Picture], options: Options) -> Layout fails GroupTooWide | TooTall {
