@@ -63,6 +63,8 @@ pub fn choose_row_ends(pictures: [Picture], options: Options) -> List<Int> fails
 }
 
 // Returns a plan for each start. No row begins inside a group, so the plans there are blank.
+// A plan must depend only on the pictures from its start onward, ties included. A growing gallery
+// relies on that to get the same open rows when it lays their pictures out again.
 fn plan_rows(pictures: [Picture], options: Options) -> List<Plan> fails GroupTooWide {
   claim if succeeds { is_planned_from(pictures, options, result, 0) }
   claim if succeeds { groups_fit_from(pictures, options, 0) }

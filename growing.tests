@@ -1,3 +1,4 @@
+import random
 import sim
 import tasks
 
@@ -226,4 +227,147 @@ test "a batch that's too tall keeps the open rows, ready for another" {
 test "a batch that's too tall and has a group too wide is refused for the group" {
   var gallery = resumed(3, Int.max_value())
   expect gallery.add([square] + List.filled(58, paired)) fails GroupTooWide { first: 4 }
+}
+
+// The model. It goes by the rules as they're worded, and keeps every picture and every row.
+data Model {
+  options: Options,
+  open_rows: Int,
+  pictures: List<Picture> = [],
+  settled_rows: List<List<Rectangle>> = [],
+}
+
+fn Model.bookmark(self) -> Bookmark {
+  bottom = @settled_rows.last().map(row => row[0].y + row[0].height) else 0
+  Bookmark { settled_count: @settled_rows.sum(row => row.size), bottom }
+}
+
+fn Model.add(edit self, batch: [Picture]) -> Growth {
+  Bookmark { settled_count: first, bottom } = @bookmark()
+  pictures = @pictures + batch
+
+  // The groups are judged on the whole gallery.
+  _ = layout(pictures, @options)
+  @pictures = pictures
+
+  alone = layout(pictures[first..], @options)
+  var rows = List<List<Rectangle>>(), height = bottom
+  for row in alone.rectangles.chunks_by(place => place.y) {
+    y = if height == 0 { 0 } else { height + @options.gap }
+    rows.push(row.map(place => Rectangle { ..place, y }))
+    height = y + row[0].height
+  }
+
+  var settled = List<Rectangle>()
+  while rows.size > @open_rows {
+    settled.extend(rows[0])
+    @settled_rows.push(rows.remove(0))
+  }
+
+  open = rows.flat_map(row => row)
+  is_last_row_short = open.last() is some(last) and last.x + last.width < @options.width
+  Growth { first, settled, open, height, is_last_row_short }
+}
+
+type Outcome = grew(Growth) | too_wide(Int) | too_tall
+
+fn outcome(add: fn() -> Growth fails GroupTooWide | TooTall) -> Outcome {
+  growth = add() catch failure {
+    return match failure {
+      GroupTooWide(group) => :too_wide(group.first)
+      TooTall(_) => :too_tall
+    }
+  }
+
+  :grew(growth)
+}
+
+// With few shapes there are many ties, and with a wide gap some groups don't fit.
+fn random_batch(edit rng: random.Rng, longest_side: Int) -> List<Picture> {
+  List.filled_by(rng.below(12), _ => Picture {
+    width: 1 + rng.below(longest_side),
+    height: 1 + rng.below(longest_side),
+    is_featured: rng.chance(0.1),
+    keep_with_next: rng.chance(0.25),
+  })
+}
+
+fn random_options(edit rng: random.Rng) -> Options {
+  gap = if rng.chance(0.5) { 0 } else { rng.below(120) }
+  Options { width: 50 * (2 + rng.below(12)), row_height: 20 * (1 + rng.below(8)), gap }
+}
+
+test "every answer and bookmark is the model's" {
+  var rng = random.new(1), refused = 0, settled = 0
+  for _ in 0..300 {
+    (options, open_rows) = (random_options(edit rng), 1 + rng.below(4))
+    var gallery = GrowingGallery.new(options, open_rows), model = Model { options, open_rows }
+    longest_side = 1 + rng.below(9)
+    for _ in 0..10 {
+      batch = random_batch(edit rng, longest_side)
+      answer = outcome(() => gallery.add(batch))
+      expect answer == outcome(() => model.add(batch))
+      expect gallery.bookmark() == model.bookmark()
+      if answer is :grew(growth) { settled += growth.settled.size } else { refused += 1 }
+    }
+  }
+
+  expect refused > 20 and settled > 5000
+}
+
+// Before each batch, begins two more galleries from the bookmark. One gets the open pictures alone,
+// and the other at the head of the batch.
+fn expect_resuming_changes_nothing(start: GrowingGallery, batches: [List<Picture>]) {
+  var gallery = copy start, unsettled = List<Picture>(), latest = gallery.add([])
+  for batch in batches {
+    // A gallery can count past the largest bookmark.
+    bookmark = gallery.bookmark()
+    if bookmark.settled_count > quadrillion { return }
+
+    var alone = GrowingGallery.resume(bookmark, start.options, start.open_rows)
+    var at_head = copy alone
+    unchanged = Growth { ..latest, first: bookmark.settled_count, settled: [] }
+    expect alone.add(unsettled) == unchanged and gallery.add([]) == unchanged
+
+    answer = outcome(() => gallery.add(batch))
+    expect outcome(() => alone.add(batch)) == answer
+    expect outcome(() => at_head.add(unsettled + batch)) == answer
+    expect alone.bookmark() == gallery.bookmark() and at_head.bookmark() == gallery.bookmark()
+
+    :grew(growth) = answer else continue
+    unsettled = copy (unsettled + batch).last_items(growth.open.size)
+    latest = growth
+  }
+}
+
+test "resuming before any batch changes nothing, in likely galleries" {
+  var rng = random.new(2)
+  for _ in 0..300 {
+    gallery = GrowingGallery.new(random_options(edit rng), 1 + rng.below(4))
+    longest_side = 1 + rng.below(9)
+    expect_resuming_changes_nothing(
+      gallery,
+      List.filled_by(10, _ => random_batch(edit rng, longest_side)),
+    )
+  }
+}
+
+test "resuming before any batch changes nothing, in any gallery" (
+  options: Options,
+  batches: List<List<Picture>>,
+  bookmark: Bookmark,
+) {
+  open_rows = each(1, 3)
+  gallery = GrowingGallery.resume(bookmark, options, open_rows) catch BadBookmark {} {
+    GrowingGallery.new(options, open_rows)
+  }
+
+  expect_resuming_changes_nothing(gallery, batches)
+}
+
+test "open rows that tie with other breaks come back the same" {
+  // Rows of 3 and 4 could come in any order before the panorama.
+  pictures = squares(each(7..30)) + [Picture { width: 7, height: 2 }]
+  gallery = GrowingGallery.new(Options { width: 350, row_height: 100 }, each(1..6))
+  expect_resuming_changes_nothing(gallery, [pictures, [], pictures, []])
 }
