@@ -3,6 +3,8 @@
 must not panic
 
 import ./justified { GroupTooWide, Options, Picture, Rectangle, TooTall, layout }
+import ./rules { are_moved_down, groups_fit_from, is_unfit_group, row_count }
+import ./straying { moving_keeps_the_rows, row_ends, stray_least }
 
 // How many rows at the bottom of a growing gallery may still move.
 pub type OpenRows = Int where it >= 1
@@ -48,6 +50,7 @@ pub type GrowingGallery {
   bottom: Int = 0,
   open_pictures: List<Picture> = [],
 }
+  claim @bottom >= 0 and (@settled_count == 0) == (@bottom == 0)
 
 pub fn GrowingGallery.new(options: Options, open_rows: OpenRows = 2) -> GrowingGallery {
   GrowingGallery { options, open_rows }
@@ -60,6 +63,16 @@ pub fn GrowingGallery.resume(
   options: Options,
   open_rows: OpenRows = 2,
 ) -> GrowingGallery fails BadBookmark {
+  claim succeeds
+    == ((bookmark.settled_count == 0 and bookmark.bottom == 0)
+      or (1 <= bookmark.settled_count <= 1_000_000_000_000_000 and bookmark.bottom >= 1))
+
+  claim if succeeds {
+    result.bookmark() == bookmark and result.open_pictures.is_empty()
+  }
+
+  claim if succeeds { result.options == options and result.open_rows == open_rows }
+
   Bookmark { settled_count, bottom } = bookmark
   if settled_count < 0 or settled_count > max_bookmarked or bottom < 0 { fail BadBookmark {} }
   if (settled_count == 0) != (bottom == 0) { fail BadBookmark {} }
@@ -73,11 +86,57 @@ pub fn GrowingGallery.bookmark(self) -> Bookmark {
 // Lays out the open rows' pictures and the batch below the settled rows, and then settles all but
 // the bottom rows. A batch that's refused changes nothing.
 pub fn GrowingGallery.add(edit self, batch: [Picture]) -> Growth fails GroupTooWide | TooTall {
+  spec placing = old @open_pictures + batch
+
+  claim terminates
+  claim if fails { identical(self, old self) }
+  claim @options == old @options and @open_rows == old @open_rows
+
+  // The pictures are placed just as a gallery of their own would be, below the settled rows.
+  claim if succeeds {
+    layout(placing, @options) returns own
+      and are_moved_down(own.rectangles, (old self).top(placing), result.settled + result.open)
+      and result.height == (old self).top(placing) + own.height
+      and result.is_last_row_short == own.is_last_row_short
+  }
+
+  claim if succeeds {
+    stray_least(placing, @options, row_ends(result.settled + result.open))
+  }
+
+  // Whole rows stay open, and as many as were asked for if there are that many.
+  claim if succeeds and placing.size > 0 { result.open.size > 0 and result.open[0].x == 0 }
+  claim if succeeds {
+    row_count(result.open) == min(@open_rows, row_count(result.settled + result.open))
+  }
+
+  // Only the open rows' pictures are kept.
+  claim if succeeds {
+    result.settled.size <= placing.size and @open_pictures == placing[result.settled.size..]
+  }
+
+  claim if succeeds {
+    result.first == old @settled_count and @settled_count == result.first + result.settled.size
+  }
+
+  claim if succeeds {
+    @bottom == if result.settled.last() is some(last) { last.y + last.height } else { old @bottom }
+  }
+
+  // A batch is only refused for these reasons.
+  claim if fails GroupTooWide { first: at } {
+    is_unfit_group(placing, @options, at - @settled_count)
+      and groups_fit_from(placing, @options, at - @settled_count + 1)
+  }
+
+  claim if fails TooTall { .. } {
+    @settled_count + placing.size > 1 << 56
+      or (groups_fit_from(placing, @options, 0)
+        and not (layout(placing, @options) returns own and @top(placing) + own.height < 1 << 63))
+  }
+
   first = @settled_count
   pictures = @open_pictures + batch
-  if pictures.is_empty() {
-    return Growth { first, settled: [], open: [], height: @bottom, is_last_row_short: false }
-  }
 
   // Positions have to fit in a Size, though it would take centuries to add that many pictures.
   if Size.of(first + pictures.size) is none { fail TooTall {} }
@@ -86,9 +145,11 @@ pub fn GrowingGallery.add(edit self, batch: [Picture]) -> Growth fails GroupTooW
     fail GroupTooWide { first: first + at }
   }
 
-  top = if first == 0 { 0 } else { @bottom.checked_add(@options.gap) else fail TooTall {} }
+  gap = if first == 0 or pictures.is_empty() { 0 } else { @options.gap }
+  top = @bottom.checked_add(gap) else fail TooTall {}
   height = top.checked_add(alone.height) else fail TooTall {}
   var settled = moved_down(alone.rectangles, top)
+  proof moving_keeps_the_rows(alone.rectangles, top, settled)
   open = settled.split_off(start_of_last_rows(settled, @open_rows))
 
   @settled_count += settled.size
@@ -97,14 +158,27 @@ pub fn GrowingGallery.add(edit self, batch: [Picture]) -> Growth fails GroupTooW
   Growth { first, settled, open, height, is_last_row_short: alone.is_last_row_short }
 }
 
+// Where these pictures would begin. There's only a gap if it has a row on each side.
+spec fn GrowingGallery.top(self, pictures: [Picture]) -> Int {
+  if @settled_count > 0 and pictures.size > 0 { @bottom + @options.gap } else { @bottom }
+}
+
 fn moved_down(rectangles: [Rectangle], distance: Int) -> List<Rectangle> {
+  proved require distance >= 0 and every each in rectangles { each.y + distance <= Int.max_value() }
+  claim are_moved_down(rectangles, distance, result)
+
   rectangles.map(each => Rectangle { ..each, y: each.y + distance })
 }
 
 // Returns the position at which the last few rows begin, or 0 if there are no more than those.
 fn start_of_last_rows(rectangles: [Rectangle], count: OpenRows) -> Size {
+  claim result == 0 or (result < rectangles.size and rectangles[result].x == 0)
+  claim row_count(rectangles[result..]) == min(count, row_count(rectangles))
+
   var rows = 0
   for at, rectangle in reverse rectangles {
+    invariant rows == row_count(rectangles[at..]) and rows < count
+
     if rectangle.x == 0 { rows += 1 }
     if rows == count { return at }
   }

@@ -141,3 +141,15 @@ pub spec fn groups_fit_from(pictures: [Picture], options: Options, from: Int) ->
 pub spec fn height_bound(pictures: [Picture], options: Options) -> Int {
   pictures.sum(picture => options.width * picture.height + options.gap)
 }
+
+// Whether the second rectangles are the first ones, but this much further down.
+pub spec fn are_moved_down(rectangles: [Rectangle], distance: Int, moved: [Rectangle]) -> Bool {
+  moved.size == rectangles.size and every i, each in rectangles {
+    moved[i].x == each.x
+      and moved[i].y == each.y + distance
+      and moved[i].width == each.width
+      and moved[i].height == each.height
+  }
+}
+
+pub spec fn row_count(rectangles: [Rectangle]) -> Int { rectangles.count(each => each.x == 0) }

@@ -1,7 +1,7 @@
 // How far some breaks stray, for the package's claims. This calls none of the code that it judges.
 
 import ./justified { Options, Picture, Rectangle }
-import ./rules { are_rows, can_break, reach }
+import ./rules { are_moved_down, are_rows, can_break, reach }
 
 // The proof that the search may stop early needs the floats' rounding to stay small. So it's for
 // galleries up to this size, and leaves out rows that are crammed.
@@ -36,6 +36,16 @@ pub spec fn row_ends(rectangles: [Rectangle]) -> [Int] {
 pub proof fn one_more_row(above: [Rectangle], row: [Rectangle]) {
   require row.size > 0 and row[0].x == 0 and every i in 1..row.size { row[i].x > 0 }
   claim row_ends(above + row) == row_ends(above) + [above.size + row.size]
+}
+
+pub proof fn moving_keeps_the_rows(rectangles: [Rectangle], distance: Int, moved: [Rectangle]) {
+  require are_moved_down(rectangles, distance, moved)
+  claim row_ends(moved) == row_ends(rectangles)
+  decreases rectangles.size
+
+  if rectangles.find_last_where(rectangle => rectangle.x == 0) is some(start) {
+    moving_keeps_the_rows(rectangles[..start], distance, moved[..start])
+  }
 }
 
 // How far the rows that end at these positions stray, in trillionths.
