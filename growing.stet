@@ -1,9 +1,14 @@
 // A gallery that takes its pictures in batches, and only ever moves its last few rows.
 
+part growing_laws
+
 must not panic
 
-import ./justified { GroupTooWide, Options, Picture, Rectangle, TooTall, layout }
-import ./rules { are_moved_down, groups_fit_from, is_unfit_group, row_count }
+import ./justified { GroupTooWide, Layout, Options, Picture, Rectangle, TooTall, layout }
+import ./rules {
+  are_inside, are_moved_down, ends_rightly, form_justified_rows, groups_fit_from, is_not_blown_up,
+  is_unfit_group, keep_groups, keep_their_shapes, never_overlap, row_count,
+}
 import ./straying { moving_keeps_the_rows, row_ends, stray_least }
 
 // How many rows at the bottom of a growing gallery may still move.
