@@ -50,6 +50,102 @@ Sizes are whole numbers from 1 to 2³¹ − 1, and the gap may be 0. Building a 
 
 `layout` fails with `GroupTooWide { first }` if a group can't fit in a row even at a pixel for each picture, and with `TooTall` if the gallery's height wouldn't fit in an Int.
 
+Featuring is an aim and not a promise. Straying least comes first, so featuring a picture can leave it unchanged, or rarely shrink it. Take a square, a featured 2:3 and a 4:1, in 900 pixels at a row height of 200: featuring the 4:1 as well takes it from 200 high to 159.
+
+## A gallery that grows
+Calling `layout` again with more pictures can move rows that the visitor has already seen. A `GrowingGallery` takes its pictures in batches, and only moves its open rows, which are the last two. For another number, write `GrowingGallery.new(options, open_rows: 3)`.
+
+```stet
+import gallery/justified { GrowingGallery, Options, Picture, Rectangle }
+
+fn draw(position: Int, place: Rectangle, state: Str) {
+  Console.print("{position}: {place.width} x {place.height} at ({place.x}, {place.y}), {state}")
+}
+
+fn main() {
+  square = Picture { width: 1, height: 1 }
+  wide = Picture { width: 2, height: 1 }
+  var gallery = GrowingGallery.new(Options { width: 610, row_height: 200, gap: 10 })
+
+  // Each batch is what loads as the visitor nears the bottom.
+  batches: List<List<Picture>> = [[wide, square, square, wide, square], [wide, wide, square]]
+  for batch in batches {
+    growth = gallery.add(batch)
+    for at, place in growth.settled { draw(growth.first + at, place, "settled") }
+    for at, place in growth.open { draw(growth.first + growth.settled.size + at, place, "open") }
+    Console.print("{growth.height} high, last row short: {growth.is_last_row_short}")
+  }
+}
+```
+```text
+0: 400 x 200 at (0, 0), settled
+1: 200 x 200 at (410, 0), settled
+2: 200 x 200 at (0, 210), open
+3: 400 x 200 at (210, 210), open
+4: 200 x 200 at (0, 420), open
+620 high, last row short: true
+2: 200 x 200 at (0, 210), settled
+3: 400 x 200 at (210, 210), settled
+4: 200 x 200 at (0, 420), open
+5: 400 x 200 at (210, 420), open
+6: 400 x 200 at (0, 630), open
+7: 200 x 200 at (410, 630), open
+830 high, last row short: false
+```
+`add` lays out the open rows' pictures and the batch just as `layout` would, one gap below the settled rows. Then all but the open rows settle for good. Marks work across batches, and an empty batch changes nothing. Positions count from 0, and they and the coordinates are those of the whole gallery.
+
+| Field | Meaning |
+|-|-|
+| `Growth.first` | The position of the first picture that the answer covers, which is the number settled before |
+| `Growth.settled` | The rectangles that have just settled. Each is given once, in order, and never moves |
+| `Growth.open` | The rectangles after those, which replace the open ones that you had. They're final if nothing more comes |
+| `Growth.height`, `is_last_row_short` | Those of the whole gallery |
+
+`add` fails as `layout` does, judged on the whole gallery, and then leaves the gallery as it was. Less than 1 open row panics like a bad size, so check a number from outside with `OpenRows.of(n)`. A batch's time, and the memory kept, depend only on the batch and the open rows. Adding 30 squares takes about 4 µs.
+
+**A change of width means beginning again,** with a new gallery and the first picture. So does a change to any other option. Old bookmarks are no use then, and they don't record the options, so `resume` can't tell.
+
+### Bookmarks
+A server can forget its gallery between pages. A `Bookmark` is two whole numbers: how many pictures are settled, and the bottom of the last settled row. Resume from it with the same options and open rows, and add the pictures from that position on. The open pictures may come again alone or at the head of the next batch, and the rectangles are those of a gallery that was never interrupted.
+
+```stet
+import gallery/justified { Bookmark, GrowingGallery, Options, Picture }
+
+const options = Options { width: 620, row_height: 200, gap: 10 }
+
+// Answers a browser that sends its last bookmark, and wants the album up to this position.
+fn serve_page(album: [Picture], bookmark: Bookmark, end: Int) -> Bookmark? {
+  var gallery = GrowingGallery.resume(bookmark, options) catch _ { return none }
+
+  // A bookmark that's well formed can still be past the end of this album.
+  if not (bookmark.settled_count <= end <= album.size) { return none }
+
+  growth = gallery.add(album[bookmark.settled_count..end])
+  Console.print("from {growth.first}: {growth.settled.size} settled, {growth.open.size} open")
+  gallery.bookmark()
+}
+
+fn main() {
+  album = List.filled(10, Picture { width: 1, height: 1 })
+  var bookmark = Bookmark { settled_count: 0, bottom: 0 }
+  for end in [7, 10] {
+    bookmark = serve_page(album, bookmark, end) else return
+    Console.print("bookmark ({bookmark.settled_count}, {bookmark.bottom})")
+  }
+
+  forged = Bookmark { settled_count: 3, bottom: 0 }
+  if serve_page(album, forged, 10) is none { Console.print("(3, 0) is refused") }
+}
+```
+```text
+from 0: 3 settled, 4 open
+bookmark (3, 200)
+from 3: 3 settled, 4 open
+bookmark (6, 410)
+(3, 0) is refused
+```
+A Bookmark can hold any numbers. `resume` fails with `BadBookmark` if either is negative, if just one is 0, or if the count is above 10¹⁵. Until a resumed gallery has pictures, its height is the bookmark's bottom, and its last row isn't short.
+
 ## How the rows are chosen
 A row's exact height is the one at which its pictures and gaps fill the container. The row strays by `height / target + target / height − 2`, so half the target is as bad as double. The breaks are those with the least total over the whole gallery, which means that adding a picture at the end can change earlier rows. Totals within 10⁻⁹ of each other count as a tie.
 
@@ -78,8 +174,16 @@ Where those two stop:
 - The other breaks don't include those that squeeze a row to under a millionth of its target, when that row has a place where it could be broken.
 - A row's straying is worked out in floats, and rounded down to a trillionth. Only the adding up of rows is exact. straying.stet has the definitions.
 
+For a growing gallery:
+- A batch places the open rows' pictures and its own exactly as `layout` would, one gap below the settled rows. No other breaks of those pictures stray less, within the limits above.
+- Then all but the open rows settle. Each answer begins at the first picture that wasn't settled before, so a settled picture is never given again, and only the open rows' pictures are kept.
+- After any run of batches from the top, all the rectangles that have settled and the latest open ones keep the six rules at the head of this section.
+- A batch is only refused if `layout` would refuse those pictures, if the whole height wouldn't fit in an Int, or if the gallery would have over 2⁵⁶ pictures, which counts as `TooTall`. A group that's too wide is named by its position in the whole gallery. A refusal changes nothing.
+- `resume` refuses exactly the bookmarks that are listed above. Neither it nor `add` ever panics, whatever the bookmark.
+- A resumed gallery that gets the open pictures at the head of its first batch refuses it if the unbroken gallery would. Otherwise it gives the same answer, and is the same gallery from then on.
+
 ## What's checked as it runs
-A size that's out of range, or a featured height below the row height, panics where the Picture or Options is built. Tests try each field just inside and outside its limits.
+A size that's out of range, or a featured height below the row height, panics where the Picture or Options is built. So does less than 1 open row, where a growing gallery is begun. Tests try each field just inside and outside its limits.
 
 ## What's only tested
 - That no other breaks stray less by the formula above, worked out separately, and with squeezed rows allowed. Tests compare the breaks with every possible set for up to 10 pictures, and with a search of every possible row for 100 ordinary pictures and for 40 of any shapes and heights. No test has over a million pictures.
@@ -88,4 +192,6 @@ A size that's out of range, or a featured height below the row height, panics wh
 - That a full row's height is the whole number nearest its exact one at which the proportions can be kept, for rows of ordinary sizes. The exact height is a float, so one near 2⁵³ pixels can be further off.
 - That a short last row's widths are the nearest whole numbers, unless those would reach the edge.
 - That in a million ordinary pictures, nine rows in ten are within a tenth of their target (test/large.stet).
-- That the example above prints what's shown, and that `stet add` has no warning about the package (test/add.sh).
+- That an empty batch changes nothing, and that open pictures which come again alone after a bookmark get the same rectangles. Both rest on a gallery's last rows being laid out the same by themselves. Tests resume before every batch of random galleries, ties included, and also compare the reasons for refusals.
+- That the last batches of a million pictures are about as quick as the first (test/growing.stet).
+- That the examples above print what's shown, and that `stet add` has no warning about the package (test/add.sh).

@@ -1,13 +1,19 @@
 #!/bin/sh
-# Adds the package to a new program, as README.md says to, and runs README.md's example there.
+# Adds the package to a new program, as README.md says to, and runs README.md's examples there.
 set -eu
 
 package=$PWD
 program=$(mktemp -d)
 trap 'rm -rf "$program"' EXIT
 
-# Prints README.md's code block in this language.
-block() { sed -n "/^\`\`\`$1\$/,/^\`\`\`\$/p" "$package/README.md" | sed '1d;$d'; }
+# Prints README.md's code block in this language that has this number, counting from 1.
+block() {
+  awk -v fence="\`\`\`$1" -v wanted="$2" '
+    $0 == "```" { inside = 0 }
+    inside { print }
+    $0 == fence { inside = (++seen == wanted) }
+  ' "$package/README.md"
+}
 
 cd "$program"
 stet new . tool empty
@@ -18,7 +24,10 @@ if grep -E 'terminate|guard|panic' added.txt; then
   exit 1
 fi
 
-block stet > src/main.stet
-block text > expected.txt
-stet run src/main.stet > printed.txt
-diff expected.txt printed.txt
+for example in $(seq "$(grep -c '^```stet$' "$package/README.md")"); do
+  block stet "$example" > src/main.stet
+  block text "$example" > expected.txt
+  stet run src/main.stet > printed.txt
+  diff expected.txt printed.txt
+  echo "example $example prints what's shown"
+done
