@@ -19,12 +19,11 @@ pub fn draw_batches(
     invariant gallery.options == options and gallery.settled_count == settled.size
     invariant are_settled(pictures, options, settled, gallery.bottom)
     invariant gallery.open_pictures == pictures[settled.size..]
-    invariant keeps_the_rules(pictures, options, screen)
+    invariant keeps_the_rules(pictures, options, screen)  // So they hold after every batch.
 
     spec before = gallery
     growth = gallery.add(batch) catch _ { continue }
     pictures.extend(batch)
-    prove pictures[settled.size..] == before.open_pictures + batch
     proof stacking_keeps_the_rows(
       pictures,
       options,
@@ -33,7 +32,6 @@ pub fn draw_batches(
       layout(before.open_pictures + batch, options),
       growth.settled + growth.open,
     )
-    prove settled + (growth.settled + growth.open) == (settled + growth.settled) + growth.open
     settled.extend(growth.settled)
     screen = Layout {
       rectangles: settled + growth.open,
