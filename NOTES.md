@@ -1,7 +1,7 @@
 # Notes
 
 ## Open questions about the spec
-- **May a growing gallery count past 10¹⁵?** Here it may, since no batch is refused for that. So one that began from a bookmark near 10¹⁵ can give a bookmark that would be refused. Positions end at 2⁵⁶, the most that `GroupTooWide.first` holds, and a batch that would pass that is refused as too tall, so that nothing panics. It would take centuries to add so many.
+- **Should a short last row match a row that has settled?** Here it doesn't, so `match_last_row` does nothing in a growing gallery with 1 open row. The ticket gives no such exception, but a bookmark's two numbers don't tell the settled row's height, or whether it's featured. So a resumed gallery couldn't match it, and rule 11 outranks the ticket. Keeping that row open could change later breaks, against rule 13. Matching it would take a third number in the bookmark, which servers would have to carry.
 
 ## Rules that must always hold
 1. Every full row, gaps included, is exactly as wide as the container.
@@ -16,6 +16,8 @@
 10. An empty or refused batch leaves the gallery as it was.
 11. A gallery that I begin from a bookmark has the rectangles of one that was never interrupted, and no bookmark causes a panic, then or later.
 12. A batch's time, and the memory kept, never depend on how many pictures have settled.
+13. `match_last_row` never changes a break, or any rectangle outside a short last row.
+14. With it on, a short last row is exactly as tall as the row above is drawn. It stays at its target only if there's no row above, either row has a featured picture, the row above is under 4/5 or over 5/4 of the row height, it wouldn't be short at the new height, or the row above has settled.
 
 ## Other rules
 - A featured picture gets more room by its whole row aiming at a taller target, so its neighbors grow with it. That's an aim and not a promise: a featured panorama can't be wider than the container.
@@ -23,7 +25,7 @@
 - Straying is measured in ratios and not pixels, so half the target is as bad as double.
 - Straying goes by exact heights, and not by those that are drawn, even where pictures under a pixel wide make a row much lower.
 - "Within a pixel" means that moving one side of the rectangle, either its width or its height, by at most a pixel would make its proportions exact.
-- "Too tall" goes by the breaks that stray least, even if worse ones would be short enough.
+- "Too tall" goes by the breaks that stray least, even if worse ones would be short enough. A matched last row counts at its new height.
 - One very long row doesn't have to be fast. Its time may grow with the square of its pictures.
 - Of two sets of breaks that stray equally, the one whose earlier rows hold fewer pictures wins.
 - A mark that keeps the last picture with the next one is ignored, so that any page of a longer gallery can be laid out. In a growing gallery, it takes effect when another picture arrives.
@@ -33,3 +35,4 @@
 - In a short last row, each width is rounded to the nearest pixel. If that would reach the edge, the row's total is rounded instead.
 - An empty gallery has no rectangles, a height of 0 and no short row.
 - A bookmark is judged by its two numbers alone. One that no gallery with these options could have given is still accepted.
+- A growing gallery may count past 10¹⁵ pictures, so one that began near there can give a bookmark that would be refused. A batch that would take it past 2⁵⁶ is refused as too tall.
