@@ -6,6 +6,7 @@ must not panic
 
 import ./breaks
 import ./growing
+import ./matching
 import ./row
 import ./rules
 import ./straying
@@ -37,6 +38,8 @@ pub data Options {
   gap: Gap = 0,
   // The height that a row with a featured picture aims at. The default is half as tall again.
   featured_height: Pixels? = none,
+  // Gives a short last row the height of the row above it. README.md lists the exceptions.
+  match_last_row: Bool = false,
 } where (featured_height else row_height) >= row_height, "featured_height is below row_height"
 
 // The height that a row aims at.
@@ -142,8 +145,8 @@ pub fn layout(pictures: [Picture], options: Options) -> Layout fails GroupTooWid
     scaled = if end < pictures.size {
       row.full_row(pictures[start..end], room)
     } else {
-      is_featured = pictures[start..end].any(picture => picture.is_featured)
-      row.last_row(pictures[start..end], room, options.target(is_featured))
+      height = matching.last_row_height(pictures, options, rectangles, room)
+      row.last_row(pictures[start..end], room, height)
     }
 
     top = if start == 0 { 0 } else { bottom.checked_add(options.gap) else fail TooTall {} }

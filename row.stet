@@ -76,6 +76,13 @@ pub fn last_row(pictures: [Picture], room: Pixels, target: Height) -> Row {
   scale(pictures, if nearest < room { nearest } else { natural }, target)
 }
 
+// Whether `last_row` would leave these pictures short at this height.
+pub fn is_short(pictures: [Picture], room: Pixels, height: Height) -> Bool {
+  proved require pictures.size <= room
+
+  natural_width(pictures, height) < room
+}
+
 // How wide the pictures are together at this height. Only their total is rounded, since the errors
 // in their own widths would add up to as much as a pixel each.
 fn natural_width(pictures: [Picture], height: Height) -> Int {

@@ -1,0 +1,112 @@
+import ./justified { Layout, TooTall, layout, max_pixels }
+
+const square = Picture { width: 1, height: 1 }
+const panorama = Picture { width: 3, height: 1 }
+
+fn shape(width: Pixels, height: Pixels) -> Picture { Picture { width, height } }
+
+fn matching(width: Pixels, gap: Int = 0) -> Options {
+  Options { width, row_height: 200, gap, match_last_row: true }
+}
+
+// Each rectangle as (x, y, width, height).
+fn places(gallery: Layout) -> List<(Int, Int, Int, Int)> {
+  gallery.rectangles.map(place => (place.x, place.y, place.width, place.height))
+}
+
+fn sizes(gallery: Layout) -> List<(Int, Int)> {
+  gallery.rectangles.map(place => (place.width, place.height))
+}
+
+test "a short last row grows to match the row above, but only if that's asked for" {
+  first_row: List<(Int, Int, Int, Int)> = [(0, 0, 210, 210), (220, 0, 210, 210), (440, 0, 210, 210)]
+  matched = layout(List.filled(5, square), matching(650, gap: 10))
+  expect places(matched) == first_row + [(0, 220, 210, 210), (220, 220, 210, 210)]
+  expect matched.height == 430 and matched.is_last_row_short
+
+  plain = layout(List.filled(5, square), Options { width: 650, row_height: 200, gap: 10 })
+  expect places(plain) == first_row + [(0, 220, 200, 200), (210, 220, 200, 200)]
+  expect plain.height == 420 and plain.is_last_row_short
+}
+
+test "a row with none above it stays at its target" {
+  options = Options { ..matching(650, gap: 10), match_last_row: each(true, false) }
+  gallery = layout([square, square], options)
+  expect sizes(gallery) == [(200, 200), (200, 200)] and gallery.is_last_row_short
+}
+
+test "a short last row shrinks to match the row above" {
+  gallery = layout(List.filled(4, square), matching(590, gap: 10))
+  expect places(gallery)
+    == [(0, 0, 190, 190), (200, 0, 190, 190), (400, 0, 190, 190), (0, 200, 190, 190)]
+  expect gallery.height == 390 and gallery.is_last_row_short
+}
+
+test "a matched row's widths are rounded at its new height" {
+  gallery = layout([panorama, shape(2, 3), shape(16, 9)], matching(633))
+  expect places(gallery) == [(0, 0, 633, 211), (0, 211, 141, 211), (141, 211, 375, 211)]
+  expect gallery.height == 422 and gallery.is_last_row_short
+}
+
+test "a row above is matched from four fifths to five quarters of the row height" {
+  (width, above, last) = each((750, 250, 250), (480, 160, 160), (753, 251, 200), (477, 159, 200))
+  gallery = layout([panorama, shape(2, 1)], matching(width))
+  expect sizes(gallery) == [(width, above), (last * 2, last)] and gallery.is_last_row_short
+}
+
+test "limits that aren't whole numbers aren't rounded outward" {
+  // They're 162.4 and 253.75.
+  (above, last) = each((162, 203), (163, 163), (253, 253), (254, 203))
+  gallery = layout([panorama, shape(2, 1)], Options { ..matching(above * 3), row_height: 203 })
+  expect sizes(gallery) == [(above * 3, above), (last * 2, last)]
+}
+
+test "a row is only matched if it's short at the new height too" {
+  (picture, size, is_short) = each(
+    (shape(629, 210), (629, 210), true),
+    (panorama, (600, 200), true),
+    (shape(7, 2), (630, 180), false),
+    // At 210 high, these lack just over half a pixel, and just half.
+    (shape(62_949, 21_000), (629, 210), true),
+    (shape(62_950, 21_000), (600, 200), true),
+  )
+
+  gallery = layout([panorama, picture], matching(630))
+  expect sizes(gallery) == [(630, 210), size] and gallery.is_last_row_short == is_short
+}
+
+test "a full last row stays full, though it would be short at the height above" {
+  gallery = layout([panorama, shape(14, 5)], matching(540))
+  expect sizes(gallery) == [(540, 180), (540, 193)] and not gallery.is_last_row_short
+}
+
+test "a row isn't matched if it or the row above has a featured picture" {
+  below = layout([panorama, Picture { ..square, is_featured: true }], matching(630))
+  expect sizes(below) == [(630, 210), (300, 300)] and below.is_last_row_short
+
+  above = layout([Picture { ..panorama, is_featured: true }, square], matching(630))
+  expect sizes(above) == [(630, 210), (200, 200)] and above.is_last_row_short
+}
+
+test "any featured picture in those two rows counts, even with no extra height, and no other does" {
+  at = each(0..8)
+  var pictures = List.filled(8, square)
+  pictures[at].is_featured = true
+  gallery = layout(pictures, Options { ..matching(630), featured_height: 200 })
+  expect gallery.height == if at < 3 { 630 } else { 620 }
+}
+
+test "whether a gallery is too tall goes by the last row's new height" {
+  // The gap gives each picture a row. The last begins 2^30 pixels short of 2^63.
+  side = 1 << 30
+  pictures = List.filled(3, shape(1, max_pixels)) + [shape(1, max_pixels - 3), square, shape(1, 2)]
+  lower = Options { width: side, row_height: side - 1, gap: side }
+  expect layout(pictures, lower).height == Int.max_value()
+  expect layout(pictures, Options { ..lower, match_last_row: true }) fails TooTall {}
+
+  // Now the square's row is a pixel lower, so the last row has just the room to match it.
+  higher = Options { ..lower, row_height: side + 1 }
+  flatter = pictures[..4] + [shape(side, side - 1), shape(1, 2)]
+  expect layout(flatter, higher) fails TooTall {}
+  expect layout(flatter, Options { ..higher, match_last_row: true }).height == Int.max_value() - 1
+}
