@@ -146,7 +146,7 @@ pub fn GrowingGallery.add(edit self, batch: [Picture]) -> Growth fails GroupTooW
   // Positions have to fit in a Size, though it would take centuries to add that many pictures.
   if Size.of(first + pictures.size) is none { fail TooTall {} }
 
-  alone = layout(pictures, @options) catch GroupTooWide { first: at } {
+  alone = layout(pictures, @batch_options()) catch GroupTooWide { first: at } {
     fail GroupTooWide { first: first + at }
   }
 
@@ -161,6 +161,12 @@ pub fn GrowingGallery.add(edit self, batch: [Picture]) -> Growth fails GroupTooW
   if settled.last() is some(last) { @bottom = last.y + last.height }
   @open_pictures = copy pictures[settled.size..]
   Growth { first, settled, open, height, is_last_row_short: alone.is_last_row_short }
+}
+
+// A last row can't match a row that has settled, since a bookmark doesn't tell that row's height.
+// With one open row, the row above has always settled by the time that a batch is answered.
+fn GrowingGallery.batch_options(self) -> Options {
+  Options { ..@options, match_last_row: @options.match_last_row and @open_rows > 1 }
 }
 
 // Where these pictures would begin. There's only a gap if it has a row on each side.

@@ -371,3 +371,44 @@ test "open rows that tie with other breaks come back the same" {
   gallery = GrowingGallery.new(Options { width: 350, row_height: 100 }, each(1..6))
   expect_resuming_changes_nothing(gallery, [pictures, [], pictures, []])
 }
+
+// Three squares fill a row at 210 high.
+const matching = Options { width: 650, row_height: 200, gap: 10, match_last_row: true }
+
+test "a short last row matches the row above as the gallery grows" {
+  var gallery = GrowingGallery.new(matching)
+  expect gallery.add(squares(7)) == Growth {
+    first: 0,
+    settled: row_of_squares(3, 0, side: 210),
+    open: row_of_squares(3, 220, side: 210) + row_of_squares(1, 440, side: 210),
+    height: 650,
+    is_last_row_short: true,
+  }
+
+  expect gallery.add(squares(1)) == Growth {
+    first: 3,
+    settled: [],
+    open: row_of_squares(3, 220, side: 210) + row_of_squares(2, 440, side: 210),
+    height: 650,
+    is_last_row_short: true,
+  }
+}
+
+test "a matched row comes back the same after an empty batch or a bookmark" {
+  gallery = GrowingGallery.new(matching, each(1..=3))
+  expect_resuming_changes_nothing(gallery, [squares(7), [], squares(1), squares(2), []])
+}
+
+test "with one open row, the row above has settled and isn't matched" {
+  var gallery = GrowingGallery.new(matching, open_rows: 1)
+  growth = gallery.add(squares(4))
+  expect growth.settled == row_of_squares(3, 0, side: 210) and growth.open == row_of_squares(1, 220)
+  expect growth.height == 420 and gallery.add(squares(1)).open == row_of_squares(2, 220)
+}
+
+test "the first row below a bookmark isn't matched, and the next is" {
+  var gallery = GrowingGallery.resume(Bookmark { settled_count: 3, bottom: 210 }, matching)
+  expect gallery.add(squares(1)).open == row_of_squares(1, 220)
+  expect gallery.add(squares(3)).open
+    == row_of_squares(3, 220, side: 210) + row_of_squares(1, 440, side: 210)
+}
