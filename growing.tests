@@ -1,6 +1,7 @@
 import random
 import sim
 import tasks
+import ./matching_model { with_last_row_matched }
 
 const square = Picture { width: 1, height: 1 }
 const paired = Picture { ..square, keep_with_next: true }
@@ -250,7 +251,7 @@ fn Model.add(edit self, batch: [Picture]) -> Growth {
   _ = layout(pictures, @options)
   @pictures = pictures
 
-  alone = layout(pictures[first..], @options)
+  alone = layout(pictures[first..], Options { ..@options, match_last_row: false })
   var rows = List<List<Rectangle>>(), height = bottom
   for row in alone.rectangles.chunks_by(place => place.y) {
     y = if height == 0 { 0 } else { height + @options.gap }
@@ -264,7 +265,14 @@ fn Model.add(edit self, batch: [Picture]) -> Growth {
     @settled_rows.push(rows.remove(0))
   }
 
-  open = rows.flat_map(row => row)
+  // This looks at the whole gallery, and so checks that two open rows always include the one above.
+  var open = rows.flat_map(row => row)
+  if @options.match_last_row and @open_rows > 1 {
+    whole = @settled_rows.flat_map(row => row) + open
+    open = copy with_last_row_matched(pictures, @options, whole).last_items(open.size)
+    if open.last() is some(last) { height = last.y + last.height }
+  }
+
   is_last_row_short = open.last() is some(last) and last.x + last.width < @options.width
   Growth { first, settled, open, height, is_last_row_short }
 }
@@ -292,15 +300,21 @@ fn random_batch(edit rng: random.Rng, longest_side: Int) -> List<Picture> {
   })
 }
 
-fn random_options(edit rng: random.Rng) -> Options {
+fn random_options(edit rng: random.Rng, match_last_row: Bool) -> Options {
   gap = if rng.chance(0.5) { 0 } else { rng.below(120) }
-  Options { width: 50 * (2 + rng.below(12)), row_height: 20 * (1 + rng.below(8)), gap }
+  Options {
+    width: 50 * (2 + rng.below(12)),
+    row_height: 20 * (1 + rng.below(8)),
+    gap,
+    match_last_row,
+  }
 }
 
 test "every answer and bookmark is the model's" {
+  match_last_row = each(false, true)
   var rng = random.new(1), refused = 0, settled = 0
   for _ in 0..300 {
-    (options, open_rows) = (random_options(edit rng), 1 + rng.below(4))
+    (options, open_rows) = (random_options(edit rng, match_last_row), 1 + rng.below(4))
     var gallery = GrowingGallery.new(options, open_rows), model = Model { options, open_rows }
     longest_side = 1 + rng.below(9)
     for _ in 0..10 {
@@ -341,9 +355,10 @@ fn expect_resuming_changes_nothing(start: GrowingGallery, batches: [List<Picture
 }
 
 test "resuming before any batch changes nothing, in likely galleries" {
+  match_last_row = each(false, true)
   var rng = random.new(2)
   for _ in 0..300 {
-    gallery = GrowingGallery.new(random_options(edit rng), 1 + rng.below(4))
+    gallery = GrowingGallery.new(random_options(edit rng, match_last_row), 1 + rng.below(4))
     longest_side = 1 + rng.below(9)
     expect_resuming_changes_nothing(
       gallery,
@@ -411,4 +426,18 @@ test "the first row below a bookmark isn't matched, and the next is" {
   expect gallery.add(squares(1)).open == row_of_squares(1, 220)
   expect gallery.add(squares(3)).open
     == row_of_squares(3, 220, side: 210) + row_of_squares(1, 440, side: 210)
+}
+
+test "two open rows that would fit in one short row don't become one" {
+  // The first picture lacks so little that a row of its own ties with one short row of them all.
+  options = Options { width: 1_000_000, row_height: 100_000, match_last_row: true }
+  sliver = Picture { width: 1, height: 100_000 }
+  var gallery = GrowingGallery.new(options)
+  _ = gallery.add([
+    Picture { width: 9, height: 1 },
+    Picture { width: 999_990, height: 100_000 },
+    sliver,
+  ])
+  expect gallery.add([sliver]).open.map(place => (place.x, place.height))
+    == [(0, 100_001), (0, 100_001), (1, 100_001)]
 }

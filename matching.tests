@@ -1,4 +1,6 @@
-import ./justified { Layout, TooTall, layout, max_pixels }
+import random
+import ./justified { GroupTooWide, Layout, TooTall, layout, max_pixels }
+import ./matching_model { with_last_row_matched }
 
 const square = Picture { width: 1, height: 1 }
 const panorama = Picture { width: 3, height: 1 }
@@ -109,4 +111,55 @@ test "whether a gallery is too tall goes by the last row's new height" {
   flatter = pictures[..4] + [shape(side, side - 1), shape(1, 2)]
   expect layout(flatter, higher) fails TooTall {}
   expect layout(flatter, Options { ..higher, match_last_row: true }).height == Int.max_value() - 1
+}
+
+// Returns how much taller the option made the gallery.
+fn expect_the_models_layout(pictures: [Picture], options: Options) -> Int {
+  on = Options { ..options, match_last_row: true }
+  plain = layout(pictures, Options { ..options, match_last_row: false }) catch failure {
+    if failure is GroupTooWide(group) {
+      expect layout(pictures, on) fails GroupTooWide { first } and first == group.first
+    }
+
+    return 0
+  }
+
+  rectangles = with_last_row_matched(pictures, options, plain.rectangles)
+  height = rectangles.last().map(last => last.y + last.height) else 0
+  expect layout(pictures, on) == Layout { ..plain, rectangles, height }
+  height - plain.height
+}
+
+test "the option changes just what the model does, in likely galleries" {
+  var rng = random.new(1), raised = 0, lowered = 0
+  for _ in 0..4000 {
+    longest_side = 1 + rng.below(16)
+    pictures = List.filled_by(rng.below(20), _ => Picture {
+      width: 1 + rng.below(longest_side),
+      height: 1 + rng.below(longest_side),
+      is_featured: rng.chance(0.04),
+      keep_with_next: rng.chance(0.15),
+    })
+
+    // Low rows have pictures under a pixel wide, so they aren't drawn at their exact heights.
+    row_height = 1 + rng.below(if rng.chance(0.3) { 10 } else { 300 })
+    width = row_height + rng.below(row_height * 6)
+    change = expect_the_models_layout(pictures, Options {
+      width,
+      row_height,
+      gap: rng.below(1 + width / 20),
+    })
+
+    if change > 0 { raised += 1 }
+    if change < 0 { lowered += 1 }
+  }
+
+  expect raised > 200 and lowered > 200
+}
+
+test "the option changes just what the model does, in any gallery" (
+  pictures: List<Picture>,
+  options: Options,
+) {
+  _ = expect_the_models_layout(pictures, options)
 }
