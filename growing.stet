@@ -99,7 +99,7 @@ pub fn GrowingGallery.add(edit self, batch: [Picture]) -> Growth fails GroupTooW
 
   // The pictures are placed just as a gallery of their own would be, below the settled rows.
   claim if succeeds {
-    layout(placing, @options) returns own
+    layout(placing, @batch_options()) returns own
       and are_moved_down(own.rectangles, (old self).top(placing), result.settled + result.open)
       and result.height == (old self).top(placing) + own.height
       and result.is_last_row_short == own.is_last_row_short
@@ -137,7 +137,8 @@ pub fn GrowingGallery.add(edit self, batch: [Picture]) -> Growth fails GroupTooW
   claim if fails TooTall { .. } {
     @settled_count + placing.size > 1 << 56
       or (groups_fit_from(placing, @options, 0)
-        and not (layout(placing, @options) returns own and @top(placing) + own.height < 1 << 63))
+        and not (layout(placing, @batch_options()) returns own
+          and @top(placing) + own.height < 1 << 63))
   }
 
   first = @settled_count
@@ -166,6 +167,9 @@ pub fn GrowingGallery.add(edit self, batch: [Picture]) -> Growth fails GroupTooW
 // A last row can't match a row that has settled, since a bookmark doesn't tell that row's height.
 // With one open row, the row above has always settled by the time that a batch is answered.
 fn GrowingGallery.batch_options(self) -> Options {
+  claim if @open_rows > 1 { result == @options }
+  claim if @open_rows == 1 { result == Options { ..@options, match_last_row: false } }
+
   Options { ..@options, match_last_row: @options.match_last_row and @open_rows > 1 }
 }
 

@@ -2,15 +2,15 @@
 
 part of growing
 
-// Draws any run of batches as a caller would, and returns the pictures that were accepted and
-// what's on the screen. It never touches a settled rectangle again, and still keeps a whole
-// layout's rules.
+// Draws any run of batches as a caller would, and returns the pictures that were accepted, what's
+// on the screen and how many have settled. It never touches a settled rectangle again, and still
+// keeps a whole layout's rules.
 pub fn draw_batches(
   batches: [List<Picture>],
   options: Options,
   open_rows: OpenRows,
-) -> (List<Picture>, Layout) {
-  claim keeps_the_rules(result.0, options, result.1)
+) -> (List<Picture>, Layout, Size) {
+  claim keeps_the_rules(result.0, options, result.1, result.2)
 
   var gallery = GrowingGallery.new(options, open_rows)
   var pictures = List<Picture>(), settled = List<Rectangle>()
@@ -19,17 +19,19 @@ pub fn draw_batches(
     invariant gallery.options == options and gallery.settled_count == settled.size
     invariant are_settled(pictures, options, settled, gallery.bottom)
     invariant gallery.open_pictures == pictures[settled.size..]
-    invariant keeps_the_rules(pictures, options, screen)  // So they hold after every batch.
+
+    // So they hold after every batch.
+    invariant keeps_the_rules(pictures, options, screen, settled.size)
 
     spec before = gallery
     growth = gallery.add(batch) catch _ { continue }
     pictures.extend(batch)
     proof stacking_keeps_the_rows(
       pictures,
-      options,
+      before.batch_options(),
       settled,
       before.bottom,
-      layout(before.open_pictures + batch, options),
+      layout(before.open_pictures + batch, before.batch_options()),
       growth.settled + growth.open,
     )
     settled.extend(growth.settled)
@@ -39,6 +41,7 @@ pub fn draw_batches(
       is_last_row_short: growth.is_last_row_short,
     }
 
+    proof settling_keeps_the_last_row(pictures, before, screen.rectangles, settled.size)
     prove if settled.size > before.settled_count {
       are_settled(pictures, options, settled, gallery.bottom)
     } by {
@@ -46,13 +49,18 @@ pub fn draw_batches(
     }
   }
 
-  (pictures, screen)
+  (pictures, screen, settled.size)
 }
 
-spec fn keeps_the_rules(pictures: [Picture], options: Options, screen: Layout) -> Bool {
+spec fn keeps_the_rules(
+  pictures: [Picture],
+  options: Options,
+  screen: Layout,
+  settled: Int,
+) -> Bool {
   screen.rectangles.size == pictures.size
     and are_good_rows(pictures, options, screen.rectangles, screen.height)
-    and ends_rightly(pictures, options, screen)
+    and ends_rightly(pictures, options, screen, settled)
 }
 
 spec fn are_good_rows(
@@ -89,7 +97,7 @@ proof fn stacking_keeps_the_rows(
   spec top = if above.size > 0 { bottom + options.gap } else { 0 }
 
   require are_settled(pictures, options, above, bottom)
-  require keeps_the_rules(pictures[above.size..], options, own)
+  require keeps_the_rules(pictures[above.size..], options, own, settled: 0)
   require are_moved_down(own.rectangles, top, placed)
 
   claim keep_their_shapes(pictures, above + placed)
@@ -97,7 +105,31 @@ proof fn stacking_keeps_the_rows(
   claim keep_groups(pictures, above + placed)
   claim never_overlap(above + placed)
   claim are_inside(above + placed, options.width, top + own.height)
-  claim is_not_blown_up(pictures, options, above + placed)
+  claim is_not_blown_up(pictures, options, above + placed, above.size)
+}
+
+// A row that the last one has matched is never among those that then settle.
+proof fn settling_keeps_the_last_row(
+  pictures: [Picture],
+  before: GrowingGallery,
+  rectangles: [Rectangle],
+  count: Int,
+) {
+  require before.settled_count <= count <= rectangles.size
+  require row_count(rectangles[count..])
+    == min(before.open_rows, row_count(rectangles[before.settled_count..]))
+  require is_not_blown_up(pictures, before.batch_options(), rectangles, before.settled_count)
+  claim is_not_blown_up(pictures, before.options, rectangles, count)
+
+  if rectangles.find_last_where(each => each.x == 0) is some(last) {
+    if rectangles[..last].find_last_where(each => each.x == 0) is some(above) {
+      prove row_count(rectangles[above + 1..]) == 1
+      prove row_count(rectangles[above..]) == 2
+      prove if above < count { row_count(rectangles[count..]) <= 1 }
+      prove if above >= count { row_count(rectangles[count..]) >= 2 }
+      prove if above >= before.settled_count { row_count(rectangles[before.settled_count..]) >= 2 }
+    }
+  }
 }
 
 proof fn whole_rows_can_settle(

@@ -95,7 +95,7 @@ pub fn layout(pictures: [Picture], options: Options) -> Layout fails GroupTooWid
   }
 
   claim if succeeds { rules.never_overlap(result.rectangles) }
-  claim if succeeds { rules.ends_rightly(pictures, options, result) }
+  claim if succeeds { rules.ends_rightly(pictures, options, result, settled: 0) }
   claim if succeeds {
     rules.are_rows(pictures, options, straying.row_ends(result.rectangles))
   }
@@ -137,7 +137,7 @@ pub fn layout(pictures: [Picture], options: Options) -> Layout fails GroupTooWid
     }
 
     invariant if rectangles.size == pictures.size {
-      rules.is_not_blown_up(pictures, options, rectangles)
+      rules.is_not_blown_up(pictures, options, rectangles, settled: 0)
     }
 
     start = rectangles.size

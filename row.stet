@@ -79,6 +79,7 @@ pub fn last_row(pictures: [Picture], room: Pixels, target: Height) -> Row {
 // Whether `last_row` would leave these pictures short at this height.
 pub fn is_short(pictures: [Picture], room: Pixels, height: Height) -> Bool {
   proved require pictures.size <= room
+  claim result == not fill_the_room(pictures, height, room)
 
   natural_width(pictures, height) < room
 }

@@ -1,7 +1,7 @@
 // The terms that the package's claims are written in. They call none of the code that they judge.
 
 import ./justified { Layout, Options, Picture, Rectangle }
-import ./straying { target }
+import ./straying { has_featured, target }
 
 // Whether moving one side by at most a pixel would make the proportions exact.
 pub spec fn keeps_proportions(picture: Picture, width: Int, height: Int) -> Bool {
@@ -71,20 +71,28 @@ pub spec fn are_inside(rectangles: [Rectangle], width: Int, height: Int) -> Bool
   }
 }
 
-// Whether the layout tells the truth about its height and its last row.
-pub spec fn ends_rightly(pictures: [Picture], options: Options, layout: Layout) -> Bool {
+// Whether the layout tells the truth about its height and its last row, when this many of its
+// pictures have settled.
+pub spec fn ends_rightly(
+  pictures: [Picture],
+  options: Options,
+  layout: Layout,
+  settled: Int,
+) -> Bool {
   last = layout.rectangles.last() else return layout.height == 0 and not layout.is_last_row_short
   layout.height == last.y + last.height
     and layout.is_last_row_short == (last.x + last.width < options.width)
-    and is_not_blown_up(pictures, options, layout.rectangles)
+    and is_not_blown_up(pictures, options, layout.rectangles, settled)
 }
 
 // Whether the last row is full just if its pictures are wide enough at its target height. If so it
-// may have been shrunk, and otherwise it's at the target.
+// may have been shrunk, and otherwise it's at the target, or as tall as a row above that it
+// matches.
 pub spec fn is_not_blown_up(
   pictures: [Picture],
   options: Options,
   rectangles: [Rectangle],
+  settled: Int,
 ) -> Bool {
   last = rectangles.last() else return true
   start = rectangles.find_last_where(each => each.x == 0) else return false
@@ -95,8 +103,28 @@ pub spec fn is_not_blown_up(
   if fill_the_room(row, height, options.width - (row.size - 1) * options.gap) {
     last.height <= height and last.x + last.width == options.width
   } else {
-    last.height == height and last.x + last.width < options.width
+    last.height == (height_to_match(pictures, options, rectangles[..start], settled) else height)
+      and last.x + last.width < options.width
   }
+}
+
+// The height of the last of these rows, if a short row of the remaining pictures should match it.
+pub spec fn height_to_match(
+  pictures: [Picture],
+  options: Options,
+  above: [Rectangle],
+  settled: Int,
+) -> Int? {
+  start = try above.find_last_where(each => each.x == 0)
+  if not options.match_last_row or start < settled or above.size > pictures.size { return none }
+  if has_featured(pictures, start, pictures.size) { return none }
+
+  height = above[above.size - 1].height
+  if 5 * height < 4 * options.row_height or 4 * height > 5 * options.row_height { return none }
+
+  row = pictures[above.size..]
+  if fill_the_room(row, height, options.width - (row.size - 1) * options.gap) { return none }
+  height
 }
 
 // Whether the pictures come within half a pixel of filling the room at this height, before their
