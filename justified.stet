@@ -7,6 +7,7 @@ must not panic
 import ./breaks
 import ./growing
 import ./matching
+import ./matching_laws
 import ./row
 import ./rules
 import ./straying
@@ -104,6 +105,16 @@ pub fn layout(pictures: [Picture], options: Options) -> Layout fails GroupTooWid
     straying.stray_least(pictures, options, straying.row_ends(result.rectangles))
   }
 
+  // These two show that `match_last_row` changes no break, and no full row.
+  claim if succeeds {
+    breaks.choose_row_ends(pictures, options) returns chosen
+      and chosen == straying.row_ends(result.rectangles)
+  }
+
+  claim if succeeds {
+    matching_laws.full_rows_are_plain(pictures, options, result.rectangles)
+  }
+
   claim (fails GroupTooWide { .. }) == not rules.groups_fit_from(pictures, options, 0)
   claim if fails GroupTooWide { first } {
     rules.is_unfit_group(pictures, options, first)
@@ -117,6 +128,7 @@ pub fn layout(pictures: [Picture], options: Options) -> Layout fails GroupTooWid
   for at, end in ends {
     invariant rectangles.size == rules.reach(ends[..at])
     invariant straying.row_ends(rectangles) == ends[..at]
+    invariant matching_laws.full_rows_are_plain(pictures, options, rectangles)
     invariant rectangles.size <= pictures.size and rules.can_break(pictures, rectangles.size)
 
     // The rows so far are a good layout by themselves.
