@@ -41,4 +41,16 @@ fn main() {
   Console.print("{near_target} of {rows} rows are within a tenth of their target")
   check(start == pictures.size, "every picture is placed")
   check(near_target * 10 >= rows * 9, "nine rows in ten are within a tenth of their target")
+
+  // These go three to a row, with one left over.
+  squares = List.filled(1_000_000, Picture { width: 1, height: 1 })
+  matched = justified.layout(squares, Options {
+    width: 650,
+    row_height: 200,
+    gap: 10,
+    match_last_row: true,
+  })
+
+  check(matched.is_last_row_short, "a matched last row is still short")
+  check(matched.rectangles.all(place => place.height == 210), "the last row matches the rest")
 }
