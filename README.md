@@ -45,12 +45,41 @@ demo/main.stet draws a larger gallery. To see it, run `stet build demo/main.stet
 | `Options.row_height` | The height that rows aim at |
 | `Options.gap` | The space between pictures and between rows, 0 by default. There's none around the edges |
 | `Options.featured_height` | The height that a row with a featured picture aims at. It can't be below `row_height`, and by default is half as tall again, rounded up |
+| `Options.match_last_row` | Gives a short last row the height of the row above it, as described below. It's off by default |
 
 Sizes are whole numbers from 1 to 2³¹ − 1, and the gap may be 0. Building a Picture or Options from anything else panics, as does a featured height below the row height. So check a size that comes from outside with `Pixels.of(n)`, or a gap with `Gap.of(n)`, which return none for a bad one, and compare the two heights yourself.
 
 `layout` fails with `GroupTooWide { first }` if a group can't fit in a row even at a pixel for each picture, and with `TooTall` if the gallery's height wouldn't fit in an Int.
 
 Featuring is an aim and not a promise. Straying least comes first, so featuring a picture can leave it unchanged, or rarely shrink it. Take a square, a featured 2:3 and a 4:1, in 900 pixels at a row height of 200: featuring the 4:1 as well takes it from 200 high to 159.
+
+## Matching the last row
+A short last row stays at its target, while the rows above it are scaled to fit, so like pictures change size at the bottom. With `match_last_row`, it takes the height that the row above is drawn at.
+
+```stet
+import gallery/justified { Options, Picture }
+
+fn main() {
+  squares = List.filled(4, Picture { width: 1, height: 1 })
+  for match_last_row in [false, true] {
+    options = Options { width: 650, row_height: 200, gap: 10, match_last_row }
+    gallery = justified.layout(squares, options)
+    Console.print("{gallery.rectangles.map(place => place.height)}, {gallery.height} high")
+  }
+}
+```
+```text
+[210, 210, 210, 200], 420 high
+[210, 210, 210, 210], 430 high
+```
+The row stays on the left, is still reported as short, and still counts as not straying. Its widths are rounded like any short row's, and the gallery's height goes by its new height. No break changes, and no other rectangle.
+
+The last row is left as it would be without the option if:
+- it isn't short, or there's no row above it;
+- it or the row above has a featured picture;
+- the row above is under four fifths of `row_height`, or over five quarters of it. A row exactly at either limit is matched;
+- it wouldn't be short at the new height;
+- in a growing gallery, the row above has settled, since a bookmark doesn't tell that row's height. **So the option does nothing with `open_rows: 1`.** With more, this only happens after a bookmark, while the pictures added since make just one row.
 
 ## A gallery that grows
 Calling `layout` again with more pictures can move rows that the visitor has already seen. A `GrowingGallery` takes its pictures in batches, and only moves its open rows, which are the last two. For another number, write `GrowingGallery.new(options, open_rows: 3)`.
@@ -92,7 +121,7 @@ fn main() {
 7: 200 x 200 at (410, 630), open
 830 high, last row short: false
 ```
-`add` lays out the open rows' pictures and the batch just as `layout` would, one gap below the settled rows. Then all but the open rows settle for good. Marks work across batches, and an empty batch changes nothing. Positions count from 0, and they and the coordinates are those of the whole gallery.
+`add` lays out the open rows' pictures and the batch just as `layout` would, one gap below the settled rows, except that with one open row it ignores `match_last_row`. Then all but the open rows settle for good. Marks work across batches, and an empty batch changes nothing. Positions count from 0, and they and the coordinates are those of the whole gallery.
 
 | Field | Meaning |
 |-|-|
@@ -149,7 +178,7 @@ A Bookmark can hold any numbers. `resume` fails with `BadBookmark` if either is 
 ## How the rows are chosen
 A row's exact height is the one at which its pictures and gaps fill the container. The row strays by `height / target + target / height − 2`, so half the target is as bad as double. The breaks are those with the least total over the whole gallery, which means that adding a picture at the end can change earlier rows. Totals within 10⁻⁹ of each other count as a tie.
 
-A last row that would have to grow to fill the container stays at its target, lines up on the left, and counts as not straying. If it's too wide, it shrinks to fit like any other row. One that's within half a pixel of the edge counts as full.
+A last row that would have to grow to fill the container stays at its target, unless it's matched to the row above. Either way it lines up on the left, and counts as not straying. If it's too wide, it shrinks to fit like any other row. One that's within half a pixel of the edge counts as full.
 
 The time grows with the number of pictures times the number that fit in a row at `row_height`. A million pictures at six to a row take about 0.2 s, and at 200 to a row about 2 s. A container so wide that 80,000 share one row takes about 20 s.
 
@@ -160,7 +189,9 @@ For every gallery that's laid out:
 - Each rectangle is at least a pixel each way, and moving one of its sides by at most a pixel would make its proportions exact.
 - Pictures that belong together share a row.
 - The last row is short exactly when its pictures, at the target height and before rounding, stop over half a pixel from the edge. Each counts as at least a pixel wide, and is measured to 2⁻³² of one.
-- The last row is never taller than its target, and is exactly at it if it's short. `is_last_row_short` and `height` are true to the rectangles.
+- A full last row is never taller than its target. A short one is exactly as tall as the row above if `match_last_row` is on and none of its exceptions applies, and otherwise exactly at its target. `is_last_row_short` and `height` are true to the rectangles.
+
+If a gallery is laid out both with and without `match_last_row`, the two have the same breaks, agree on whether the last row is short, and differ in no rectangle outside a short last row.
 
 `layout` always ends, and never panics. It fails with `GroupTooWide` exactly when some group can't fit, and names the last such group. It only fails with `TooTall` if the pictures' given heights times the container's width, plus a gap for each, add up to over 2⁶².
 
@@ -175,10 +206,10 @@ Where those two stop:
 - A row's straying is worked out in floats, and rounded down to a trillionth. Only the adding up of rows is exact. straying.stet has the definitions.
 
 For a growing gallery:
-- A batch places the open rows' pictures and its own exactly as `layout` would, one gap below the settled rows. No other breaks of those pictures stray less, within the limits above.
+- A batch places the open rows' pictures and its own exactly as `layout` would, one gap below the settled rows, and with `match_last_row` off if there's one open row. No other breaks of those pictures stray less, within the limits above.
 - Then all but the open rows settle. Each answer begins at the first picture that wasn't settled before, so a settled picture is never given again, and only the open rows' pictures are kept.
 - After any run of batches from the top, all the rectangles that have settled and the latest open ones keep the six rules at the head of this section.
-- A batch is only refused if `layout` would refuse those pictures, if the whole height wouldn't fit in an Int, or if the gallery would have over 2⁵⁶ pictures, which counts as `TooTall`. A group that's too wide is named by its position in the whole gallery. A refusal changes nothing.
+- A batch is only refused if that `layout` would refuse those pictures, if the whole height wouldn't fit in an Int, or if the gallery would have over 2⁵⁶ pictures, which counts as `TooTall`. A group that's too wide is named by its position in the whole gallery. A refusal changes nothing.
 - `resume` refuses exactly the bookmarks that are listed above. Neither it nor `add` ever panics, whatever the bookmark.
 - A resumed gallery that gets the open pictures at the head of its first batch refuses it if the unbroken gallery would. Otherwise it gives the same answer, and is the same gallery from then on.
 
@@ -190,7 +221,8 @@ A size that's out of range, or a featured height below the row height, panics wh
 - That of two sets of breaks that tie, the one with fewer pictures in earlier rows wins. It's proved for each row by itself, taking the rows after it as chosen.
 - That featuring a picture never lowers its row, if no other picture is featured and that isn't the last row before or after.
 - That a full row's height is the whole number nearest its exact one at which the proportions can be kept, for rows of ordinary sizes. The exact height is a float, so one near 2⁵³ pixels can be further off.
-- That a short last row's widths are the nearest whole numbers, unless those would reach the edge.
+- That a short last row's widths are the nearest whole numbers, unless those would reach the edge, and that a matched row's are rounded the same way.
+- That with two or more open rows, a gallery that's grown from the top never has a short last row just below a settled one, and so always gets its match. Tests compare random galleries with a model that looks at every row.
 - That in a million ordinary pictures, nine rows in ten are within a tenth of their target (test/large.stet).
 - That an empty batch changes nothing, and that open pictures which come again alone after a bookmark get the same rectangles. Both rest on a gallery's last rows being laid out the same by themselves. Tests resume before every batch of random galleries, ties included, and also compare the reasons for refusals.
 - That the last batches of a million pictures are about as quick as the first (test/growing.stet).
