@@ -125,9 +125,7 @@ proof fn settling_keeps_the_last_row(
     if rectangles[..last].find_last_where(each => each.x == 0) is some(above) {
       prove row_count(rectangles[above + 1..]) == 1
       prove row_count(rectangles[above..]) == 2
-      prove if above < count { row_count(rectangles[count..]) <= 1 }
       prove if above >= count { row_count(rectangles[count..]) >= 2 }
-      prove if above >= before.settled_count { row_count(rectangles[before.settled_count..]) >= 2 }
     }
   }
 }

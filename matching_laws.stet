@@ -5,6 +5,7 @@ import ./row { full_row, last_row }
 import ./rules { fits }
 import ./straying { has_featured, row_ends, target }
 
+// The two layouts have the same breaks, and can only differ in a last row that's short.
 pub proof fn matching_only_changes_a_short_last_row(
   pictures: List<Picture>,
   options: Options,
@@ -87,7 +88,6 @@ proof fn full_rows_are_the_same(
 
   if off.find_last_where(each => each.x == 0) is some(start) {
     if on.find_last_where(each => each.x == 0) is some(other) {
-      prove row_ends(off[..start]) == row_ends(on[..other])
       full_rows_are_the_same(pictures, options, off[..start], on[..other])
     }
   }
