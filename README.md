@@ -183,35 +183,40 @@ A last row that would have to grow to fill the container stays at its target, un
 The time grows with the number of pictures times the number that fit in a row at `row_height`. A million pictures at six to a row take about 0.2 s, and at 200 to a row about 2 s. A container so wide that 80,000 share one row takes about 20 s.
 
 ## What's proved
-For every gallery that's laid out:
+### Every layout
 - Every row but a short last one is exactly the container's width, gaps included.
 - Each picture has one rectangle, in reading order. Those in a row have the same top and height, and the gaps are exact. None overlaps another or leaves the container.
 - Each rectangle is at least a pixel each way, and moving one of its sides by at most a pixel would make its proportions exact.
 - Pictures that belong together share a row.
-- The last row is short exactly when its pictures, at the target height and before rounding, stop over half a pixel from the edge. Each counts as at least a pixel wide, and is measured to 2⁻³² of one.
-- A full last row is never taller than its target. A short one is exactly as tall as the row above if `match_last_row` is on and none of its exceptions applies, and otherwise exactly at its target. `is_last_row_short` and `height` are true to the rectangles.
+- The last row is short exactly when its pictures, at the target height and before rounding, stop over half a pixel from the edge. Each picture counts as at least a pixel wide.
+- A full last row is never taller than its target.
+- A short last row is exactly as tall as the row above, if `match_last_row` is on and none of its exceptions applies. Otherwise it's exactly at its target.
+- `is_last_row_short` and `height` are true to the rectangles.
 
-If a gallery is laid out both with and without `match_last_row`, the two have the same breaks, agree on whether the last row is short, and differ in no rectangle outside a short last row.
+### `layout`
+- It always ends, and never panics.
+- It fails with `GroupTooWide` exactly when some group can't fit, and names the last such group.
+- It can only fail with `TooTall` on huge sizes: the sum of `picture.height × options.width + gap` over all the pictures has to be above 2⁶².
+- If it succeeds both with and without `match_last_row`, the two layouts have the same breaks, agree on whether the last row is short, and differ in no rectangle outside a short last row.
 
-`layout` always ends, and never panics. It fails with `GroupTooWide` exactly when some group can't fit, and names the last such group. It only fails with `TooTall` if the pictures' given heights times the container's width, plus a gap for each, add up to over 2⁶².
+### The choice of breaks
+- In a gallery of up to ten million pictures, no other breaks stray less, by more than 10⁻⁹ for each of their rows. A row with a featured picture is measured against the featured height.
+- If a gallery of up to a million pictures can be broken so that it strays by at most 0.005 in all, then every row but the last is within a tenth of its target.
 
-About the choice of breaks:
-- No other breaks stray less than a layout's, by more than 10⁻⁹ for each of their rows. Every row with a featured picture is measured against the featured height.
-- So if a gallery of up to a million pictures has any breaks that stray by at most 0.005 in all, each row but the last has an exact height within a tenth of its own target.
+Both have these limits:
+- They go by exact heights, and not by those that are drawn. A picture that would be under a pixel wide is drawn a whole pixel wide, so a row with many of those is drawn lower.
+- They don't compare with breaks that squeeze a row to under a millionth of its target, unless that row is a single picture or group.
+- Each row's straying is worked out in floats, and rounded down to a trillionth. straying.stet has the definitions.
 
-Where those two stop:
-- They go by exact heights. A picture that would be under a pixel wide is drawn a whole pixel wide, so a row with many of those is drawn lower than its exact height.
-- The first is for galleries of up to ten million pictures.
-- The other breaks don't include those that squeeze a row to under a millionth of its target, when that row has a place where it could be broken.
-- A row's straying is worked out in floats, and rounded down to a trillionth. Only the adding up of rows is exact. straying.stet has the definitions.
-
-For a growing gallery:
-- A batch places the open rows' pictures and its own exactly as `layout` would, one gap below the settled rows, and with `match_last_row` off if there's one open row. No other breaks of those pictures stray less, within the limits above.
-- Then all but the open rows settle. Each answer begins at the first picture that wasn't settled before, so a settled picture is never given again, and only the open rows' pictures are kept.
-- After any run of batches from the top, all the rectangles that have settled and the latest open ones keep the six rules at the head of this section.
-- A batch is only refused if that `layout` would refuse those pictures, if the whole height wouldn't fit in an Int, or if the gallery would have over 2⁵⁶ pictures, which counts as `TooTall`. A group that's too wide is named by its position in the whole gallery. A refusal changes nothing.
+### A growing gallery
+- A batch places the open rows' pictures and its own exactly as `layout` would, one gap below the settled rows. So the breaks are the best for those pictures, though not always for the whole gallery.
+- Then all but the open rows settle. A settled picture is never given again, and only the open rows' pictures are kept.
+- After any run of batches from the top, the settled rectangles and the latest open ones together keep the rules under "Every layout".
+- A batch is only refused if `layout` would refuse those pictures, if the whole height wouldn't fit in an Int, or if the gallery would have over 2⁵⁶ pictures, which counts as `TooTall`. A group that's too wide is named by its position in the whole gallery. A refusal changes nothing.
 - `resume` refuses exactly the bookmarks that are listed above. Neither it nor `add` ever panics, whatever the bookmark.
-- A resumed gallery that gets the open pictures at the head of its first batch refuses it if the unbroken gallery would. Otherwise it gives the same answer, and is the same gallery from then on.
+- A resumed gallery answers just as the unbroken one would, if it has the same options and open rows, and gets the open pictures at the head of its first batch. Once that batch is accepted, the two are the same gallery.
+
+These don't promise that a short last row gets its match, since the row above may have settled. With one open row, a batch is laid out with `match_last_row` off. With more, it's only tested that the row above is still open.
 
 ## What's checked as it runs
 A size that's out of range, or a featured height below the row height, panics where the Picture or Options is built. So does less than 1 open row, where a growing gallery is begun. Tests try each field just inside and outside its limits.
@@ -219,10 +224,11 @@ A size that's out of range, or a featured height below the row height, panics wh
 ## What's only tested
 - That no other breaks stray less by the formula above, worked out separately, and with squeezed rows allowed. Tests compare the breaks with every possible set for up to 10 pictures, and with a search of every possible row for 100 ordinary pictures and for 40 of any shapes and heights. No test has over a million pictures.
 - That of two sets of breaks that tie, the one with fewer pictures in earlier rows wins. It's proved for each row by itself, taking the rows after it as chosen.
-- That featuring a picture never lowers its row, if no other picture is featured and that isn't the last row before or after.
+- That featuring a picture never lowers its row's exact height, if no other picture is featured and the picture isn't in the last row before or after.
 - That a full row's height is the whole number nearest its exact one at which the proportions can be kept, for rows of ordinary sizes. The exact height is a float, so one near 2⁵³ pixels can be further off.
 - That a short last row's widths are the nearest whole numbers, unless those would reach the edge, and that a matched row's are rounded the same way.
 - That with two or more open rows, a gallery that's grown from the top never has a short last row just below a settled one, and so always gets its match. Tests compare random galleries with a model that looks at every row.
+- That in a growing gallery too, `match_last_row` changes nothing outside a short last row. It's proved for `layout`, which each batch uses, but not for a run of batches.
 - That in a million ordinary pictures, nine rows in ten are within a tenth of their target (test/large.stet).
 - That an empty batch changes nothing, and that open pictures which come again alone after a bookmark get the same rectangles. Both rest on a gallery's last rows being laid out the same by themselves. Tests resume before every batch of random galleries, ties included, and also compare the reasons for refusals.
 - That the last batches of a million pictures are about as quick as the first (test/growing.stet).
