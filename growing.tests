@@ -409,6 +409,18 @@ test "a short last row matches the row above as the gallery grows" {
   }
 }
 
+test "a matched row stands in the columns above, as the gallery grows and after a bookmark" {
+  options = Options { ..matching, width: 652 }
+  var gallery = GrowingGallery.new(options)
+  _ = gallery.add(squares(7))
+  growth = gallery.add(squares(1))
+  expect growth.open.last() == Rectangle { x: 221, y: 442, width: 210, height: 211 }
+  expect growth.height == 653 and gallery.bookmark() == Bookmark { settled_count: 3, bottom: 211 }
+
+  var again = GrowingGallery.resume(gallery.bookmark(), options)
+  expect again.add(squares(5)).open == growth.open
+}
+
 test "a matched row comes back the same after an empty batch or a bookmark" {
   gallery = GrowingGallery.new(matching, each(1..=3))
   expect_resuming_changes_nothing(gallery, [squares(7), [], squares(1), squares(2), []])

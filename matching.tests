@@ -50,6 +50,61 @@ test "a matched row's widths are rounded at its new height" {
   expect gallery.height == 422 and gallery.is_last_row_short
 }
 
+test "like pictures in a matched row stand in columns" {
+  portraits = List.filled(27, shape(2, 3))
+  gallery = layout(portraits, matching(1797))
+  expect gallery.rectangles[14..].map(place => place.width)
+    == [128, 129, 128, 128, 129, 128, 129, 128, 128, 129, 128, 128, 129]
+  expect places(gallery)[26] == (1540, 193, 129, 193)
+  expect gallery.height == 386 and gallery.is_last_row_short
+
+  plain = layout(portraits, Options { width: 1797, row_height: 200 })
+  expect sizes(plain)[14..] == List.filled(13, (133, 200))
+}
+
+test "pictures are alike if their proportions are, in any unit" {
+  pictures = [shape(3, 2), shape(2, 3), shape(4, 3), shape(6000, 4000), shape(2, 3)]
+  gallery = layout(pictures, matching(742, gap: 10))
+  expect sizes(gallery)[..3] == [(309, 206), (138, 206), (275, 206)]
+  expect places(gallery)[3..] == [(0, 216, 309, 206), (319, 216, 138, 206)]
+  expect gallery.height == 422
+}
+
+test "a matched row only takes the columns of a longer row" {
+  five = layout(List.filled(5, square), matching(651, gap: 10))
+  expect sizes(five)[..3] == [(210, 210), (211, 210), (210, 210)]
+  expect places(five)[3..] == [(0, 220, 210, 210), (220, 220, 211, 210)]
+
+  six = layout(List.filled(6, square), matching(651, gap: 10))
+  expect places(six)[3..] == [(0, 220, 210, 210), (220, 220, 210, 210), (440, 220, 210, 210)]
+  expect six.is_last_row_short
+}
+
+test "if one picture differs from the one above it, none takes a column" {
+  gallery = layout([square, square, square, shape(2, 3), square], matching(652, gap: 10))
+  expect sizes(gallery)[..3] == [(211, 211), (210, 211), (211, 211)]
+  expect places(gallery)[3..] == [(0, 221, 141, 211), (151, 221, 211, 211)]
+}
+
+test "proportions that a float can't tell apart still differ" {
+  (picture, other) = (shape(max_pixels, max_pixels - 1), shape(max_pixels - 1, max_pixels - 2))
+  options = matching(651, gap: 10)
+  expect sizes(layout(List.filled(4, picture) + [other], options))[4] == (210, 210)
+  expect sizes(layout(List.filled(5, picture), options))[3..] == [(210, 210), (211, 210)]
+}
+
+test "a row above that's exactly at the row height gives its columns, unless an exception applies" {
+  options = matching(621, gap: 10)
+  expect sizes(layout(List.filled(5, square), options))
+    == [(200, 200), (201, 200), (200, 200), (200, 200), (201, 200)]
+
+  off = Options { ..options, match_last_row: false }
+  expect sizes(layout(List.filled(5, square), off))[4] == (200, 200)
+
+  featured = List.filled(4, square) + [Picture { ..square, is_featured: true }]
+  expect sizes(layout(featured, Options { ..options, featured_height: 200 }))[4] == (200, 200)
+}
+
 test "a row above is matched from four fifths to five quarters of the row height" {
   (width, above, last) = each((750, 250, 250), (480, 160, 160), (753, 251, 200), (477, 159, 200))
   gallery = layout([panorama, shape(2, 1)], matching(width))
