@@ -6,8 +6,8 @@ must not panic
 
 import ./justified { GroupTooWide, Layout, Options, Picture, Rectangle, TooTall, layout }
 import ./rules {
-  are_inside, are_moved_down, ends_rightly, form_justified_rows, groups_fit_from, is_not_blown_up,
-  is_unfit_group, keep_groups, keep_their_shapes, never_overlap, row_count,
+  are_inside, are_moved_down, columns_line_up, ends_rightly, form_justified_rows, groups_fit_from,
+  is_not_blown_up, is_unfit_group, keep_groups, keep_their_shapes, never_overlap, row_count,
 }
 import ./straying { moving_keeps_the_rows, row_ends, stray_least }
 

@@ -106,6 +106,7 @@ proof fn stacking_keeps_the_rows(
   claim never_overlap(above + placed)
   claim are_inside(above + placed, options.width, top + own.height)
   claim is_not_blown_up(pictures, options, above + placed, above.size)
+  claim columns_line_up(pictures, options, above + placed, above.size)
 }
 
 // A row that the last one has matched is never among those that then settle.
@@ -119,7 +120,9 @@ proof fn settling_keeps_the_last_row(
   require row_count(rectangles[count..])
     == min(before.open_rows, row_count(rectangles[before.settled_count..]))
   require is_not_blown_up(pictures, before.batch_options(), rectangles, before.settled_count)
+  require columns_line_up(pictures, before.batch_options(), rectangles, before.settled_count)
   claim is_not_blown_up(pictures, before.options, rectangles, count)
+  claim columns_line_up(pictures, before.options, rectangles, count)
 
   if rectangles.find_last_where(each => each.x == 0) is some(last) {
     if rectangles[..last].find_last_where(each => each.x == 0) is some(above) {

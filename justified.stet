@@ -150,6 +150,7 @@ pub fn layout(pictures: [Picture], options: Options) -> Layout fails GroupTooWid
 
     invariant if rectangles.size == pictures.size {
       rules.is_not_blown_up(pictures, options, rectangles, settled: 0)
+        and rules.columns_line_up(pictures, options, rectangles, settled: 0)
     }
 
     start = rectangles.size

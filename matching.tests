@@ -212,6 +212,24 @@ test "the option changes just what the model does, in likely galleries" {
   expect raised > 200 and lowered > 200
 }
 
+test "the option changes just what the model does, in galleries of like pictures" (seed: u32) {
+  var rng = random.new(seed)
+  for _ in 0..20 {
+    // A few shapes repeat in various units, with the odd square among them.
+    shapes = List.filled_by(1 + rng.below(3), _ => (1 + rng.below(9), 1 + rng.below(9)))
+    pictures = List.filled_by(rng.below(40), at => {
+      (width, height) = if rng.chance(0.03) { (1, 1) } else { shapes[at % shapes.size] }
+      unit = 1 + rng.below(max_pixels / 9)
+      Picture { width: width * unit, height: height * unit, is_featured: rng.chance(0.01) }
+    })
+
+    row_height = 1 + rng.below(if rng.chance(0.3) { 10 } else { 300 })
+    width = row_height + rng.below(row_height * 10)
+    gap = rng.below(1 + width / 50)
+    _ = expect_the_models_layout(pictures, Options { width, row_height, gap })
+  }
+}
+
 test "the option changes just what the model does, in any gallery" (
   pictures: List<Picture>,
   options: Options,

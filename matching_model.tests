@@ -24,11 +24,22 @@ pub fn with_last_row_matched(
   widths = last_row(pictures.last_items(last.size), room, height).widths
   if widths.sum() == room { return copy plain }
 
-  var matched = copy plain[..plain.size - last.size], x = 0
+  var matched = copy plain[..plain.size - last.size]
+  shapes = pictures.last_items(above.size + last.size).map(lowest_terms)
+  if last.size < above.size and shapes[..last.size] == shapes[above.size..] {
+    return matched + above[..last.size].map(place => Rectangle { ..place, y: last[0].y })
+  }
+
+  var x = 0
   for width in widths {
     matched.push(Rectangle { x, y: last[0].y, width, height })
     x += width + options.gap
   }
 
   matched
+}
+
+fn lowest_terms(picture: Picture) -> (Int, Int) {
+  divisor = picture.width.gcd(picture.height)
+  (picture.width / divisor, picture.height / divisor)
 }

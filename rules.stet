@@ -83,6 +83,7 @@ pub spec fn ends_rightly(
   layout.height == last.y + last.height
     and layout.is_last_row_short == (last.x + last.width < options.width)
     and is_not_blown_up(pictures, options, layout.rectangles, settled)
+    and columns_line_up(pictures, options, layout.rectangles, settled)
 }
 
 // Whether the last row is full just if its pictures are wide enough at its target height. If so it
@@ -125,6 +126,34 @@ pub spec fn height_to_match(
   row = pictures[above.size..]
   if fill_the_room(row, height, options.width - (row.size - 1) * options.gap) { return none }
   height
+}
+
+// Whether the last row stands exactly under the row above, if it's matched to that row, has fewer
+// pictures, and repeats the proportions that it begins with.
+pub spec fn columns_line_up(
+  pictures: [Picture],
+  options: Options,
+  rectangles: [Rectangle],
+  settled: Int,
+) -> Bool {
+  last = rectangles.last() else return true
+  start = rectangles.find_last_where(each => each.x == 0) else return false
+  above = rectangles[..start].find_last_where(each => each.x == 0) else return true
+  count = rectangles.size - start
+  if last.x + last.width == options.width or count >= start - above { return true }
+  if height_to_match(pictures, options, rectangles[..start], settled) is none { return true }
+
+  not are_alike(pictures[above..start], pictures[start..]) or every i in 0..count {
+    rectangles[start + i].x == rectangles[above + i].x
+      and rectangles[start + i].width == rectangles[above + i].width
+  }
+}
+
+// Whether each picture in the row has exactly the proportions of the one at its place above.
+pub spec fn are_alike(above: [Picture], row: [Picture]) -> Bool {
+  row.size <= above.size and every i, picture in row {
+    picture.width * above[i].height == picture.height * above[i].width
+  }
 }
 
 // Whether the pictures come within half a pixel of filling the room at this height, before their
