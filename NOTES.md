@@ -18,6 +18,7 @@
 12. A batch's time, and the memory kept, never depend on how many pictures have settled.
 13. `match_last_row` never changes a break, or any rectangle outside a short last row.
 14. With it on, a short last row is exactly as tall as the row above is drawn. It stays at its target only if there's no row above, either row has a featured picture, the row above is under 4/5 or over 5/4 of the row height, it wouldn't be short at the new height, or the row above has settled.
+15. A matched row that repeats the start of a longer row above it stands exactly under those pictures, in whole, growing and resumed galleries alike. It repeats them if every one of its pictures has exactly the proportions of the one at its place above, in any unit.
 
 ## Other rules
 - A featured picture gets more room by its whole row aiming at a taller target, so its neighbors grow with it. That's an aim and not a promise: a featured panorama can't be wider than the container.
@@ -32,7 +33,7 @@
 - So if a growing gallery ends in such a mark, and that group has no room for one more picture, every later batch that has pictures is refused.
 - If several groups are too wide, the failure names the last of them.
 - A batch that has a group too wide, and is also too tall, is refused for the group.
-- In a short last row, each width is rounded to the nearest pixel. If that would reach the edge, the row's total is rounded instead.
+- In a short last row that doesn't take the columns above it, each width is rounded to the nearest pixel. If that would reach the edge, the row's total is rounded instead.
 - An empty gallery has no rectangles, a height of 0 and no short row.
 - A bookmark is judged by its two numbers alone. One that no gallery with these options could have given is still accepted.
 - A growing gallery may count past 10¹⁵ pictures, so one that began near there can give a bookmark that would be refused. A batch that would take it past 2⁵⁶ is refused as too tall.

@@ -72,7 +72,9 @@ fn main() {
 [210, 210, 210, 200], 420 high
 [210, 210, 210, 210], 430 high
 ```
-The row stays on the left, is still reported as short, and still counts as not straying. Its widths are rounded like any short row's, and the gallery's height goes by its new height. No break changes, and no other rectangle.
+The row stays on the left, is still reported as short, and still counts as not straying. The gallery's height goes by its new height. No break changes, and no other rectangle.
+
+Like pictures stand in columns. If a matched row has fewer pictures than the row above, and every one has exactly the proportions of the picture at its place there, each takes that picture's x and width. The unit doesn't matter, so 6000 by 4000 lines up under 3 by 2. That holds even if the row above is exactly at `row_height`. Any other matched row is rounded like any short row.
 
 The last row is left as it would be without the option if:
 - it isn't short, or there's no row above it;
@@ -191,6 +193,7 @@ The time grows with the number of pictures times the number that fit in a row at
 - The last row is short exactly when its pictures, at the target height and before rounding, stop over half a pixel from the edge. Each picture counts as at least a pixel wide.
 - A full last row is never taller than its target.
 - A short last row is exactly as tall as the row above, if `match_last_row` is on and none of its exceptions applies. Otherwise it's exactly at its target.
+- A matched row that repeats the start of a longer row above it has exactly those pictures' x and widths.
 - `is_last_row_short` and `height` are true to the rectangles.
 
 ### `layout`
@@ -226,7 +229,7 @@ A size that's out of range, or a featured height below the row height, panics wh
 - That of two sets of breaks that tie, the one with fewer pictures in earlier rows wins. It's proved for each row by itself, taking the rows after it as chosen.
 - That featuring a picture never lowers its row's exact height, if no other picture is featured and the picture isn't in the last row before or after.
 - That a full row's height is the whole number nearest its exact one at which the proportions can be kept, for rows of ordinary sizes. The exact height is a float, so one near 2⁵³ pixels can be further off.
-- That a short last row's widths are the nearest whole numbers, unless those would reach the edge, and that a matched row's are rounded the same way.
+- That a short last row's widths are the nearest whole numbers, unless those would reach the edge, and that a matched row's are rounded the same way if it doesn't take the columns above it.
 - That with two or more open rows, a gallery that's grown from the top never has a short last row just below a settled one, and so always gets its match. Tests compare random galleries with a model that looks at every row.
 - That in a growing gallery too, `match_last_row` changes nothing outside a short last row. It's proved for `layout`, which each batch uses, but not for a run of batches.
 - That in a million ordinary pictures, nine rows in ten are within a tenth of their target (test/large.stet).

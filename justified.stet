@@ -158,8 +158,7 @@ pub fn layout(pictures: [Picture], options: Options) -> Layout fails GroupTooWid
     scaled = if end < pictures.size {
       row.full_row(pictures[start..end], room)
     } else {
-      height = matching.last_row_height(pictures, options, rectangles, room)
-      row.last_row(pictures[start..end], room, height)
+      matching.scale_last_row(pictures, options, rectangles, room)
     }
 
     top = if start == 0 { 0 } else { bottom.checked_add(options.gap) else fail TooTall {} }

@@ -29,6 +29,7 @@ pub fn Row.place(self, top: Int, gap: Gap) -> List<Rectangle> {
       and result[i].x + result[i].width <= @span(gap)
   }
 
+  claim every i in 0..result.size { result[i].x == @widths[..i].sum() + i * gap }
   claim never_overlap(result)
   claim every i in 1..result.size { is_beside(result[i - 1], result[i], gap) }
   claim result[result.size - 1].x + result[result.size - 1].width == @span(gap)
