@@ -257,6 +257,32 @@ test "a tie is settled the same way across a long gallery" {
   expect row_ends(pictures, options) == [3, 6] + List.filled_by(749, at => 9 + at * 4) + [3002]
 }
 
+// Any four of these in a run are equally wide, and one row has to have five.
+fn fours_and_a_five(repeats: Size) -> List<Picture> {
+  sides: List<(Pixels, Pixels)> = [(2, 3), (3, 2), (2, 3), (4, 3)]
+  (List.filled_by(repeats * 4 + 1, at => sides[at % 4]) + [(64, 15)]).map(
+    ((width, height)) => Picture { width, height }
+  )
+}
+
+test "a tie is settled the same way across thousands of rows whose pictures come in another order" {
+  (repeats, five_at) = each((1001, 4000), (1002, 4004), (1200, 4796), (5000, 19_996))
+  pictures = fours_and_a_five(repeats)
+  options = Options { width: 1024, row_height: 240 }
+  first = layout(pictures, options).rectangles[0]
+  expect (first.width, first.height) == (164, 246)
+  expect row_ends(pictures, options)
+    == List.filled_by(five_at / 4, row => 4 + row * 4) + [five_at + 5, five_at + 6]
+}
+
+test "breaks that are better by only a few billionths aren't a tie in a long gallery either" {
+  // The first picture is a shade narrow, which helps a row of five and harms a row of four.
+  var pictures = fours_and_a_five(5000)
+  pictures[0] = Picture { width: 19_999_998, height: 30_000_000 }
+  expect row_ends(pictures, Options { width: 1024, row_height: 240 })
+    == List.filled_by(5000, row => 5 + row * 4) + [20_002]
+}
+
 test "breaks that are better by only a few billionths aren't a tie" {
   // The first picture is a shade narrow, which helps a row of four and harms a row of three.
   var pictures = List.filled(7, square) + [Picture { width: 7, height: 2 }]
