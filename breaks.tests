@@ -321,3 +321,63 @@ test "featuring just one picture never lowers its row, and mostly raises it" {
 
   expect raised > 150
 }
+
+// The model for long galleries. Every picture is as high as the row height, so a row's straying is
+// a ratio of whole numbers, which this works out to 10^-24 with no floats. Returns the breaks, and
+// how many rows it takes the first row's tie to meet them again, or 0 if it has none.
+fn exact_row_ends(widths: [Int], options: Options) -> (List<Int>, Int) {
+  one = i128(1_000_000_000_000) * 1_000_000_000_000
+  var least = List.filled(widths.size + 1, i128(0))
+  var best_ends = List.filled(widths.size, List<Int>())
+  for start in reverse 0..widths.size {
+    var totals = List<(Int, i128)>(), width = 0
+    for end in start + 1..=widths.size {
+      width += widths[end - 1]
+      room = options.width - (end - start - 1) * options.gap
+      if width > 2 * room { break }
+      is_short = end == widths.size and width <= room
+      cost = if is_short { 0 } else { one * (width - room) * (width - room) / (width * room) }
+      totals.push((end, cost + least[end]))
+    }
+
+    least[start] = totals.map(((_, total)) => total).min() else panic("no row")
+    for (end, total) in totals {
+      if total - least[start] <= one / 1_000_000_000 { best_ends[start].push(end) }
+    }
+  }
+
+  ends = follow(best_ends, best_ends[0][0])
+  others = Set.of(follow(best_ends, best_ends[0][best_ends[0].size - 1]))
+  (ends, ends.find_where(end => others.has(end)) else panic("both end at the last picture"))
+}
+
+fn follow(best_ends: [List<Int>], first: Int) -> List<Int> {
+  var ends: List<Int> = [first]
+  while best_ends.get(ends[ends.size - 1]) is some(next) { ends.push(next[0]) }
+  ends
+}
+
+test "the breaks are the exact model's, in long galleries that repeat a few shapes" {
+  var rng = random.new(4), long_ties = 0
+  for _ in 0..100 {
+    // With round sizes, a row strays by a short decimal, where any rounding is at its worst.
+    sizes = [(1000, 1024), (1024, 1000), (1250, 1280), (1280, 1250), (1024, 1280), (1250, 1000)]
+    (total, room) = sizes[rng.below(sizes.size)]
+    count = 3 + rng.below(3)
+    var pattern = List.filled_by(count - 1, _ => 40 + rng.below(total / count))
+    pattern.push(total - pattern.sum())
+
+    // A few pictures are left over, so some row has to be odd, and it could be almost any of them.
+    gap = if rng.chance(0.5) { 0 } else { rng.below(20) }
+    options = Options { width: room + (count - 1) * gap, row_height: 100 + rng.below(200), gap }
+    size = count * (1200 + rng.below(1000)) + 1 + rng.below(count - 1)
+    widths = List.filled_by(size, at => pattern[at % count]) + [Int(options.width)]
+
+    (ends, tied_rows) = exact_row_ends(widths, options)
+    pictures = widths.map(width => Picture { width, height: options.row_height })
+    expect row_ends(pictures, options) == ends
+    if tied_rows > 1000 { long_ties += 1 }
+  }
+
+  expect long_ties >= 30
+}

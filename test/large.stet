@@ -53,4 +53,14 @@ fn main() {
 
   check(matched.is_last_row_short, "a matched last row is still short")
   check(matched.rectangles.all(place => place.height == 210), "the last row matches the rest")
+
+  // These go four to a row, and one row needs five. It strays the same wherever it goes.
+  repeated: List<(Int, Int)> = [(2, 3), (3, 2), (2, 3), (4, 3)]
+  sides = List.filled_by(999_997, at => repeated[at % 4]) + [(64, 15)]
+  tied = justified.layout(sides.map(((width, height)) => Picture { width, height }), Options {
+    width: 1024,
+    row_height: 240,
+  })
+
+  check(tied.rectangles[..999_992].all(place => place.height == 246), "the row of five comes last")
 }
