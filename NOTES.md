@@ -19,6 +19,7 @@
 13. `match_last_row` never changes a break, or any rectangle outside a short last row.
 14. With it on, a short last row is exactly as tall as the row above is drawn. It stays at its target only if there's no row above, either row has a featured picture, the row above is under 4/5 or over 5/4 of the row height, it wouldn't be short at the new height, or the row above has settled.
 15. A matched row that repeats the start of a longer row above it stands exactly under those pictures, in whole, growing and resumed galleries alike. It repeats them if every one of its pictures has exactly the proportions of the one at its place above, in any unit.
+16. Of two sets of breaks that stray equally, the one whose earlier rows hold fewer pictures wins, in a long gallery as in a short one. README.md gives the limit past which a tie can't be recognized.
 
 ## Other rules
 - A featured picture gets more room by its whole row aiming at a taller target, so its neighbors grow with it. That's an aim and not a promise: a featured panorama can't be wider than the container.
@@ -28,7 +29,6 @@
 - "Within a pixel" means that moving one side of the rectangle, either its width or its height, by at most a pixel would make its proportions exact.
 - "Too tall" goes by the breaks that stray least, even if worse ones would be short enough. A matched last row counts at its new height.
 - One very long row doesn't have to be fast. Its time may grow with the square of its pictures.
-- Of two sets of breaks that stray equally, the one whose earlier rows hold fewer pictures wins.
 - A mark that keeps the last picture with the next one is ignored, so that any page of a longer gallery can be laid out. In a growing gallery, it takes effect when another picture arrives.
 - So if a growing gallery ends in such a mark, and that group has no room for one more picture, every later batch that has pictures is refused.
 - If several groups are too wide, the failure names the last of them.

@@ -178,7 +178,17 @@ bookmark (6, 410)
 A Bookmark can hold any numbers. `resume` fails with `BadBookmark` if either is negative, if just one is 0, or if the count is above 10¹⁵. Until a resumed gallery has pictures, its height is the bookmark's bottom, and its last row isn't short.
 
 ## How the rows are chosen
-A row's exact height is the one at which its pictures and gaps fill the container. The row strays by `height / target + target / height − 2`, so half the target is as bad as double. The breaks are those with the least total over the whole gallery, which means that adding a picture at the end can change earlier rows. Totals within 10⁻⁹ of each other count as a tie.
+A row's exact height is the one at which its pictures and gaps fill the container. The row strays by `height / target + target / height − 2`, so half the target is as bad as double. The breaks are those with the least total over the whole gallery, which means that adding a picture at the end can change earlier rows. Totals within 10⁻⁹ of each other count as a tie, and then the breaks whose earlier rows hold fewer pictures win.
+
+**There's a limit to recognizing a tie,** since each row's straying is worked out in floats, and their errors add up. Only the rows in which the two sets of breaks differ count toward it.
+
+| If those rows are | Equal totals are a tie across at least |
+|-|-|
+| within a tenth of their targets | ten million pictures |
+| between half and double their targets | a million pictures |
+| at most k times too tall or too low | 500,000 / k pictures |
+
+Past that, either set may win. So may either if several near ties within those rows, of under 10⁻⁹ each, add up to more than 10⁻⁹.
 
 A last row that would have to grow to fill the container stays at its target, unless it's matched to the row above. Either way it lines up on the left, and counts as not straying. If it's too wide, it shrinks to fit like any other row. One that's within half a pixel of the edge counts as full.
 
@@ -209,7 +219,7 @@ The time grows with the number of pictures times the number that fit in a row at
 Both have these limits:
 - They go by exact heights, and not by those that are drawn. A picture that would be under a pixel wide is drawn a whole pixel wide, so a row with many of those is drawn lower.
 - They don't compare with breaks that squeeze a row to under a millionth of its target, unless that row is a single picture or group.
-- Each row's straying is worked out in floats, and rounded down to a trillionth. straying.stet has the definitions.
+- Each row's straying is worked out in floats, and rounded down to a multiple of 10⁻¹⁷. straying.stet has the definitions.
 
 ### A growing gallery
 - A batch places the open rows' pictures and its own exactly as `layout` would, one gap below the settled rows. So the breaks are the best for those pictures, though not always for the whole gallery.
@@ -226,7 +236,7 @@ A size that's out of range, or a featured height below the row height, panics wh
 
 ## What's only tested
 - That no other breaks stray less by the formula above, worked out separately, and with squeezed rows allowed. Tests compare the breaks with every possible set for up to 10 pictures, and with a search of every possible row for 100 ordinary pictures and for 40 of any shapes and heights. No test has over a million pictures.
-- That of two sets of breaks that tie, the one with fewer pictures in earlier rows wins. It's proved for each row by itself, taking the rows after it as chosen.
+- That of two sets of breaks that tie, the one with fewer pictures in earlier rows wins. It's proved for each row by itself, taking the rows after it as chosen. Tests compare galleries of over 1,200 rows with a model that has no floats, and settle one tie across a million pictures. The limits on recognizing a tie are worked out by hand.
 - That featuring a picture never lowers its row's exact height, if no other picture is featured and the picture isn't in the last row before or after.
 - That a full row's height is the whole number nearest its exact one at which the proportions can be kept, for rows of ordinary sizes. The exact height is a float, so one near 2⁵³ pixels can be further off.
 - That a short last row's widths are the nearest whole numbers, unless those would reach the edge, and that a matched row's are rounded the same way if it doesn't take the columns above it.

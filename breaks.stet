@@ -4,31 +4,21 @@ part proofs/breaks
 
 must not panic
 
+import ./cost { Total, cost_of }
 import ./early_stop { has_cut, is_cut, is_nearly_a_row, longer_rows_have_the_cut, parts_cost_less }
 import ./justified { GroupTooWide, Options, Picture }
 import ./rules { are_rows, can_break, groups_fit_from, is_row, is_unfit_group, reach }
 import ./straying {
   are_rivals, has_featured, is_crammed, max_proved_pictures, ratio, ratios_between, room_for,
-  row_cost, stray_least, straying, total_cost, trillionths, width_at_target,
+  row_cost, stray_least, total_cost, width_at_target,
 }
 
-// A cost is a straying in whole trillionths, so that costs add up exactly. In a float's total, one
-// row that strayed hugely would hide the differences between all the others.
-const trillion = 1_000_000_000_000
-
-// No row strays by 10^19. Totals stop at ten million times that.
-const max_row_cost: i128 = 10_000_000_000_000_000_000 * trillion
-const max_cost = max_row_cost * 10_000_000
-
-type RowCost = i128 where 0 <= it <= max_row_cost
-type Cost = i128 where 0 <= it <= max_cost
-
-// Costs this close are a tie, so that the noise in a float's last bits doesn't choose the breaks.
-const tie_margin = 1000
+// Totals this close are a tie, so that the noise in a float's last bits doesn't choose the breaks.
+const tie_margin = 100_000_000  // That's a billionth, in grains.
 
 // The best way to lay out the pictures from some start onward: where its first row ends, and how
 // far all of its rows stray.
-data Plan { row_end: Size, cost: Cost }
+data Plan { row_end: Size, cost: Total }
 
 // Returns where each row ends, for the rows that stray least.
 pub fn choose_row_ends(pictures: [Picture], options: Options) -> List<Int> fails GroupTooWide {
@@ -50,8 +40,7 @@ pub fn choose_row_ends(pictures: [Picture], options: Options) -> List<Int> fails
   for start, plan in plans {
     invariant are_rows(pictures, options, ends) and end == reach(ends)
     invariant start <= end <= pictures.size and can_break(pictures, end)
-    invariant cost_from(plans, 0)
-      == min(total_cost(pictures, options, ends) + cost_from(plans, end), max_cost)
+    invariant cost_from(plans, 0) == total_cost(pictures, options, ends) + cost_from(plans, end)
 
     if start < end { continue }
     end = plan.row_end
@@ -73,9 +62,10 @@ fn plan_rows(pictures: [Picture], options: Options) -> List<Plan> fails GroupToo
   }
 
   ratios = pictures.map(picture => picture.aspect_ratio())
-  var plans = List.filled(pictures.size, Plan { row_end: 0, cost: 0 })
+  var plans = List.filled(pictures.size, Plan { row_end: 0, cost: Total {} })
   for start in reverse 0..pictures.size {
     invariant is_planned_from(pictures, options, plans, start)
+    invariant every i, plan in plans { plan.cost.carried <= plans.size - i }
 
     if start > 0 and pictures[start - 1].keep_with_next { continue }
     plans[start] = best_plan(pictures, ratios, options, start, plans)
@@ -100,10 +90,10 @@ spec fn is_best(
   plan: Plan,
 ) -> Bool {
   is_row(pictures, options, start, plan.row_end)
-    and plan.cost == min(cost_via(pictures, options, plans, start, plan.row_end), max_cost)
+    and plan.cost.value() == cost_via(pictures, options, plans, start, plan.row_end)
     and every end in start + 1..=pictures.size {
       if is_row(pictures, options, start, end) and not has_cut(pictures, options, start, end) {
-        plan.cost <= cost_via(pictures, options, plans, start, end) + tie_margin
+        plan.cost.value() <= cost_via(pictures, options, plans, start, end) + tie_margin
       }
     }
 }
@@ -120,7 +110,7 @@ spec fn cost_via(
 }
 
 spec fn cost_from(plans: [Plan], start: Int) -> Int {
-  if 0 <= start < plans.size { plans[start].cost } else { 0 }
+  if 0 <= start < plans.size { plans[start].cost.value() } else { 0 }
 }
 
 // Tries each end for the row that begins at start, given the plans for all later starts. Returns
@@ -135,6 +125,8 @@ fn best_plan(
   proved require pictures.size == ratios.size == plans.size
   proved require every i, picture in pictures { identical(ratios[i], ratio(picture)) }
   proved require start < pictures.size and can_break(pictures, start)
+  proved require every i, plan in plans { plan.cost.carried <= plans.size - i }
+  claim if result is some(plan) { plan.cost.carried <= plans.size - start }
   claim if result is none { is_unfit_group(pictures, options, start) }
   claim if result is some(plan) { is_best(pictures, options, plans, start, plan) }
 
@@ -153,20 +145,19 @@ fn best_plan(
 
   // The row may be cut once it has nearly a row. `beyond_cut` adds up the ratios that come after.
   var cut: Size = 0, beyond_cut = 0.0
-  var row_end: Size = 0, least = i128.max_value()
+  var row_end: Size = 0, least = Total {}
   var ratio_sum = 0.0, is_featured = false, room: Int = options.width + options.gap
   for at in start..pictures.size {
     invariant room == options.width - (at - start - 1) * options.gap and room >= at - start
     invariant if row_end == 0 {
-      cut == 0
-        and least == i128.max_value()
-        and every i in start + 1..at + 1 { not can_break(pictures, i) }
+      cut == 0 and every i in start + 1..at + 1 { not can_break(pictures, i) }
     } else {
       row_end <= at
         and is_row(pictures, options, start, row_end)
-        and least == cost_via(pictures, options, plans, start, row_end)
+        and least.value() == cost_via(pictures, options, plans, start, row_end)
     }
 
+    invariant least.carried <= plans.size - start
     invariant identical(ratio_sum, ratios_between(pictures, start, at))
     invariant is_featured == has_featured(pictures, start, at)
     invariant if cut > 0 {
@@ -178,8 +169,8 @@ fn best_plan(
 
     invariant every tried in start + 1..at + 1 {
       if is_row(pictures, options, start, tried) {
-        least <= cost_via(pictures, options, plans, start, tried) + tie_margin
-          and (tried >= row_end or least < cost_via(pictures, options, plans, start, tried))
+        least.value() <= cost_via(pictures, options, plans, start, tried) + tie_margin
+          and (tried >= row_end or least.value() < cost_via(pictures, options, plans, start, tried))
       }
     }
 
@@ -201,31 +192,18 @@ fn best_plan(
     if cut == 0 and ratio_sum >= nearly_a_row { (cut, beyond_cut) = (end, 0.0) }
 
     width = ratio_sum * F64(options.target(is_featured))
-    cost: i128 = if end < pictures.size {
-      cost_of(width, F64(room)) + plans[end].cost
+    cost = if end < pictures.size {
+      plans[end].cost.plus(cost_of(width, F64(room)))
     } else if width > F64(room) {
-      cost_of(width, F64(room))
+      Total { rest: cost_of(width, F64(room)) }
     } else {
-      0  // A last row that's short stays at the target height.
+      Total {}  // A last row that's short stays at the target height.
     }
 
     prove identical(width, width_at_target(pictures, options, start, end))
     prove identical(F64(room), room_for(end - start, options))
-    if cost + tie_margin < least { (row_end, least) = (end, cost) }
+    if row_end == 0 or cost.beats(least, tie_margin) { (row_end, least) = (end, cost) }
   }
 
-  if row_end == 0 { none } else { Plan { row_end, cost: min(least, max_cost) } }
-}
-
-// How far a row strays, given how wide its pictures would be at the target height. Near the target
-// that's the squared relative error, and half the target costs the same as double.
-fn cost_of(width: F64, room: F64) -> RowCost {
-  claim result == trillionths(straying(width, room))
-
-  amount = (width - room) * (width - room) / (width * room)
-  if (amount * 1e12).to_int(0) is some(cost) { return cost }
-
-  // That many trillionths don't fit in an Int, so the whole part is scaled separately.
-  whole = amount.to_int_clamped(0)
-  i128(whole) * trillion + ((amount - F64(whole)) * 1e12).to_int_clamped(0, trillion)
+  if row_end == 0 { none } else { Plan { row_end, cost: least } }
 }

@@ -217,6 +217,15 @@ test "a row that strays hugely doesn't spoil the rows before it" {
   expect row_ends(landscapes + [ribbon], options) == [4, 8, 12, 13]
 }
 
+test "a total too large for an i128 doesn't spoil a tie or a near tie before it" {
+  ribbons = List.filled(5000, Picture { width: max_pixels, height: 1, is_featured: true })
+  options = Options { width: 7, row_height: 2, featured_height: max_pixels }
+  (first, ends) =
+    each((square, [3, 7]), (Picture { width: 49_999_999, height: 50_000_000 }, [4, 7]))
+  rowful = Picture { width: 7, height: 2 }
+  expect row_ends([first] + List.filled(6, square) + [rowful] + ribbons, options)[..2] == ends
+}
+
 test "of equally good breaks, those with fewer pictures in earlier rows win" {
   // Rows of 3 and 4 could come in either order before the panorama.
   pictures = List.filled(7, square) + [Picture { width: 7, height: 2 }]

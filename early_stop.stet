@@ -3,8 +3,8 @@
 import ./justified { Options, Picture, max_pixels }
 import ./rules { can_break, is_row }
 import ./straying {
-  fullness, has_featured, is_crammed, max_proved_pictures, ratio, ratios_between, room_for,
-  row_cost, straying, straying_is_as_documented, target, trillionths, width_at_target,
+  fullness, grains, has_featured, is_crammed, max_proved_pictures, ratio, ratios_between, room_for,
+  row_cost, straying, straying_is_as_documented, target, width_at_target,
 }
 
 // Whether these pictures would fill four fifths of the container at the lower target, with no gaps.
@@ -55,7 +55,9 @@ pub proof fn parts_cost_less(
     and not is_crammed(pictures, options, start, end)
   claim is_row(pictures, options, start, cut) and not is_crammed(pictures, options, start, cut)
   claim is_row(pictures, options, cut, end) and not is_crammed(pictures, options, cut, end)
-  claim row_cost(pictures, options, start, cut) + row_cost(pictures, options, cut, end) + 1000
+  claim row_cost(pictures, options, start, cut)
+      + row_cost(pictures, options, cut, end)
+      + 100_000_000
     <= row_cost(pictures, options, start, end)
 
   spec left = fullness(pictures, options, start, cut)
@@ -69,6 +71,8 @@ pub proof fn parts_cost_less(
   cost_by_fullness(pictures, options, start, end)
   parts_stray_less(left, right, whole)
 }
+
+const grains_per_trillionth = 100_000
 
 // x + 1/x - 2 in trillionths, for a row whose fullness is x.
 spec fn rough_cost(x: F64) -> Int { ((x + 1.0 / x - 2.0) * 1e12).to_int_clamped() }
@@ -86,9 +90,9 @@ proof fn cost_by_fullness(pictures: [Picture], options: Options, start: Int, end
 
   require 0 <= start < end <= pictures.size <= max_proved_pictures, 0.79 <= x <= 1e6
 
-  claim row_cost(pictures, options, start, end) <= rough_cost(x) + 100_000
+  claim row_cost(pictures, options, start, end) / grains_per_trillionth <= rough_cost(x) + 100_000
   claim if x >= 1.5 {
-    row_cost(pictures, options, start, end) >= rough_cost(x) - 100_000
+    row_cost(pictures, options, start, end) / grains_per_trillionth >= rough_cost(x) - 100_000
   }
 
   spec width = width_at_target(pictures, options, start, end)
@@ -98,7 +102,9 @@ proof fn cost_by_fullness(pictures: [Picture], options: Options, start: Int, end
 
 proof fn cost_is_rough(width: F64, room: F64) {
   require 1e-10 <= width <= 1e29, 1.0 <= room <= 3e9, 0.79 <= width / room <= 1e6
-  claim -100_000 <= trillionths(straying(width, room)) - rough_cost(width / room) <= 100_000
+
+  spec trillionths = grains(straying(width, room)) / grains_per_trillionth
+  claim -100_000 <= trillionths - rough_cost(width / room) <= 100_000
   claim rough_cost(width / room) >= -100_000
   claim if width / room >= 1.5 { width > room }
 
@@ -106,6 +112,12 @@ proof fn cost_is_rough(width: F64, room: F64) {
   straying_is_as_documented(width, room)
   prove (straying(width, room) - (x + 1.0 / x - 2.0)).abs() <= 2e-8
   prove 0.0 <= straying(width, room) <= 2e6
+  grains_are_near_trillionths(straying(width, room))
+}
+
+proof fn grains_are_near_trillionths(amount: F64) {
+  require 0.0 <= amount <= 2e6
+  claim -1 <= grains(amount) / grains_per_trillionth - (amount * 1e12).to_int_clamped() <= 1
 }
 
 // The whole row has no lower a target and no more room than either part, so it's at least as full

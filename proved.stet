@@ -5,7 +5,7 @@ import ./rules { are_rows, reach }
 import ./early_stop { ratios_are_in_range }
 import ./straying {
   are_rivals, has_featured, ratios_between, room_for, row_cost, row_ends, straying,
-  straying_is_as_documented, target, total_cost, trillionths,
+  straying_is_as_documented, target, total_cost, grains,
 }
 
 // If the gallery has good breaks at all, which stray by 0.005 in total, then no row before the last
@@ -18,7 +18,7 @@ pub proof fn rows_are_near_their_targets(
 ) {
   require pictures.size <= 1_000_000
   require are_rivals(pictures, options, good) and reach(good) == pictures.size
-  require total_cost(pictures, options, good) <= 5_000_000_000
+  require total_cost(pictures, options, good) <= 500_000_000_000_000
   require layout(pictures, options) returns laid_out and laid_out == gallery
   claim are_near_their_targets(pictures, options, row_ends(gallery.rectangles))
 
@@ -50,7 +50,7 @@ proof fn rows_are_few(pictures: [Picture], options: Options, ends: [Int]) {
 
 proof fn cheap_rows_are_near(pictures: [Picture], options: Options, ends: [Int]) {
   require pictures.size <= 1_000_000 and are_rows(pictures, options, ends)
-  require total_cost(pictures, options, ends) <= 6_000_000_000
+  require total_cost(pictures, options, ends) <= 600_000_000_000_000
   claim are_near_their_targets(pictures, options, ends)
   decreases ends.size
 
@@ -63,7 +63,7 @@ proof fn cheap_rows_are_near(pictures: [Picture], options: Options, ends: [Int])
 
 proof fn cheap_row_is_near(pictures: [Picture], options: Options, start: Int, end: Int) {
   require 0 <= start < end < pictures.size <= 1_000_000
-  require row_cost(pictures, options, start, end) <= 6_000_000_000
+  require row_cost(pictures, options, start, end) <= 600_000_000_000_000
   claim is_near_its_target(pictures, options, start, end)
 
   ratios_are_in_range(pictures, start, end)
@@ -76,13 +76,28 @@ proof fn cheap_row_is_near(pictures: [Picture], options: Options, start: Int, en
 
 proof fn cheap_height_is_near(ratios: F64, height: F64, room: F64) {
   require 4e-10 <= ratios <= 1e19, 1.0 <= height <= 5e9, 1.0 <= room <= 3e9
-  require trillionths(straying(ratios * height, room)) <= 6_000_000_000
+  require grains(straying(ratios * height, room)) <= 600_000_000_000_000
   claim 0.9 <= room / ratios / height <= 1.1
 
   spec amount = straying(ratios * height, room)
   spec x = ratios * height / room
   straying_is_as_documented(ratios * height, room)
+  few_grains_are_little(amount)
   near_one(x, amount)
+}
+
+proof fn few_grains_are_little(amount: F64) {
+  require 0.0 <= amount <= 1e31 and grains(amount) <= 600_000_000_000_000
+  claim amount <= 0.0061
+
+  prove if amount >= 1.0 { amount.to_int_clamped(0) >= 1 }
+  prove if amount >= 1e7 {
+    (amount * 1e12).to_int(0) is none and (amount * 1e17).to_int(0) is none
+  }
+
+  prove amount < 1e7
+  prove if amount >= 1.0 { amount * 1e12 >= 1e11 and amount * 1e17 >= 1e16 }
+  prove amount < 1.0
 }
 
 proof fn near_one(x: F64, amount: F64) {

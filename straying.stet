@@ -7,6 +7,9 @@ import ./rules { are_moved_down, are_rows, can_break, reach }
 // galleries up to this size, and leaves out rows that are crammed.
 pub const max_proved_pictures = 10_000_000
 
+// Straying is counted in grains of 10^-17.
+const grains_in_one = 100_000_000_000_000_000
+
 // Whether no other breaks stray less than these, by more than a billionth for each of their rows.
 pub spec fn stray_least(pictures: [Picture], options: Options, ends: [Int]) -> Bool {
   opaque
@@ -14,7 +17,7 @@ pub spec fn stray_least(pictures: [Picture], options: Options, ends: [Int]) -> B
   pictures.size > max_proved_pictures or every others: List<Int> {
     if are_rivals(pictures, options, others) and reach(others) == pictures.size {
       total_cost(pictures, options, ends)
-        <= total_cost(pictures, options, others) + 1000 * others.size
+        <= total_cost(pictures, options, others) + 100_000_000 * others.size
     }
   }
 }
@@ -48,9 +51,9 @@ pub proof fn moving_keeps_the_rows(rectangles: [Rectangle], distance: Int, moved
   }
 }
 
-// How far the rows that end at these positions stray, in trillionths.
+// How far the rows that end at these positions stray, in grains.
 pub spec fn total_cost(pictures: [Picture], options: Options, ends: [Int]) -> Int {
-  claim 0 <= result <= ends.size * 10_000_000_000_000_000_000 * 1_000_000_000_000
+  claim 0 <= result <= ends.size * 10_000_000_000_000_000_000 * grains_in_one
 
   end = ends.last() else return 0
   earlier = ends[..ends.size - 1]
@@ -98,22 +101,27 @@ pub spec fn straying(width: F64, room: F64) -> F64 {
   (width - room) * (width - room) / (width * room)
 }
 
-// Rounds an amount down to whole trillionths.
-pub spec fn trillionths(amount: F64) -> Int {
-  if (amount * 1e12).to_int(0) is some(all) { return all }
+// Rounds an amount down to whole grains.
+pub spec fn grains(amount: F64) -> Int {
+  if (amount * 1e17).to_int(0) is some(all) { return all }
+  if (amount * 1e12).to_int(0) is some(trillionths) {
+    rest = amount * 1e12 - F64(trillionths)
+    return trillionths * 100_000 + (rest * 1e5).to_int_clamped(0, 100_000)
+  }
+
   whole = amount.to_int_clamped(0)
-  whole * 1_000_000_000_000 + ((amount - F64(whole)) * 1e12).to_int_clamped(0, 1_000_000_000_000)
+  whole * grains_in_one + ((amount - F64(whole)) * 1e17).to_int_clamped(0, grains_in_one)
 }
 
-// How far a row strays, in trillionths. A last row that doesn't have to shrink doesn't stray.
+// How far a row strays, in grains. A last row that doesn't have to shrink doesn't stray.
 pub spec fn row_cost(pictures: [Picture], options: Options, start: Int, end: Int) -> Int {
   opaque
 
-  claim 0 <= result <= 10_000_000_000_000_000_000 * 1_000_000_000_000
+  claim 0 <= result <= 10_000_000_000_000_000_000 * grains_in_one
 
   width = width_at_target(pictures, options, start, end)
   room = room_for(end - start, options)
-  if end < pictures.size or width > room { trillionths(straying(width, room)) } else { 0 }
+  if end < pictures.size or width > room { grains(straying(width, room)) } else { 0 }
 }
 
 // Whether a row is squeezed to under a millionth of its target, though it could have been broken.

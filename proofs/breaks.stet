@@ -9,14 +9,14 @@ proof fn following_plans_strays_least(
   ends: [Int],
 ) {
   require is_planned_from(pictures, options, plans, 0)
-  require cost_from(plans, 0) == min(total_cost(pictures, options, ends), max_cost)
+  require cost_from(plans, 0) == total_cost(pictures, options, ends)
   claim stray_least(pictures, options, ends)
 
   if pictures.size <= max_proved_pictures {
     prove every others: List<Int> {
       if are_rivals(pictures, options, others) and reach(others) == pictures.size {
         total_cost(pictures, options, ends)
-          <= total_cost(pictures, options, others) + 1000 * others.size
+          <= total_cost(pictures, options, others) + 100_000_000 * others.size
       }
     } by {
       no_rows_beat_the_plan(pictures, options, plans, others)
