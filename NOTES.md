@@ -30,7 +30,6 @@
 - "Too tall" goes by the breaks that stray least, even if worse ones would be short enough. A matched last row counts at its new height.
 - One very long row doesn't have to be fast. Its time may grow with the square of its pictures.
 - A mark that keeps the last picture with the next one is ignored, so that any page of a longer gallery can be laid out. In a growing gallery, it takes effect when another picture arrives.
-- So if a growing gallery ends in such a mark, and that group has no room for one more picture, every later batch that has pictures is refused.
 - If several groups are too wide, the failure names the last of them.
 - A batch that has a group too wide, and is also too tall, is refused for the group.
 - In a short last row that doesn't take the columns above it, each width is rounded to the nearest pixel. If that would reach the edge, the row's total is rounded instead.

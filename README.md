@@ -132,7 +132,7 @@ fn main() {
 | `Growth.open` | The rectangles after those, which replace the open ones that you had. They're final if nothing more comes |
 | `Growth.height`, `is_last_row_short` | Those of the whole gallery |
 
-`add` fails as `layout` does, judged on the whole gallery, and then leaves the gallery as it was. Less than 1 open row panics like a bad size, so check a number from outside with `OpenRows.of(n)`. A batch's time, and the memory kept, depend only on the batch and the open rows. Adding 30 squares takes about 4 µs.
+`add` fails as `layout` does, judged on the whole gallery, and then leaves the gallery as it was. A long run of marks can make it refuse every later batch: see "A gallery can get stuck". Less than 1 open row panics like a bad size, so check a number from outside with `OpenRows.of(n)`. A batch's time, and the memory kept, depend only on the batch and the open rows. Adding 30 squares takes about 4 µs.
 
 **A change of width means beginning again,** with a new gallery and the first picture. So does a change to any other option. Old bookmarks are no use then, and they don't record the options, so `resume` can't tell.
 
@@ -176,6 +176,37 @@ bookmark (6, 410)
 (3, 0) is refused
 ```
 A Bookmark can hold any numbers. `resume` fails with `BadBookmark` if either is negative, if just one is 0, or if the count is above 10¹⁵. Until a resumed gallery has pictures, its height is the bookmark's bottom, and its last row isn't short.
+
+### A gallery can get stuck
+**If the last picture is kept with the next, and its group has no room for one more, every later batch that has pictures is refused** with `GroupTooWide`. The batch that filled the group is accepted with no warning, since a mark on the last picture is ignored until another arrives. At 320 wide with a gap of 10, that takes 30 marked pictures in a run.
+
+The way out is to resume from the bookmark, and add the open pictures again with the last one's mark cleared. No settled picture moves.
+
+```stet
+import gallery/justified { GroupTooWide, GrowingGallery, Options, Picture }
+
+fn main() {
+  options = Options { width: 320, row_height: 200, gap: 10 }
+  square = Picture { width: 1, height: 1 }
+  var album = List.filled(30, Picture { ..square, keep_with_next: true })
+  var gallery = GrowingGallery.new(options)
+  _ = gallery.add(album)
+
+  growth = gallery.add([square]) catch GroupTooWide { first } {
+    Console.print("stuck on the group at {first}")
+    bookmark = gallery.bookmark()
+    gallery = GrowingGallery.resume(bookmark, options)
+    album[album.size - 1].keep_with_next = false
+    gallery.add(album[bookmark.settled_count..] + [square])
+  }
+
+  Console.print("{growth.open.size} open, {growth.height} high")
+}
+```
+```text
+stuck on the group at 0
+31 open, 211 high
+```
 
 ## How the rows are chosen
 A row's exact height is the one at which its pictures and gaps fill the container. The row strays by `height / target + target / height − 2`, so half the target is as bad as double. The breaks are those with the least total over the whole gallery, which means that adding a picture at the end can change earlier rows. Totals within 10⁻⁹ of each other count as a tie, and then the breaks whose earlier rows hold fewer pictures win.

@@ -126,6 +126,26 @@ test "a last group that's full and still marked leaves room for no batch" {
   expect gallery.add([]).open.size == 57
 }
 
+test "a gallery that's stuck goes on from its bookmark, with the last mark cleared" {
+  options = Options { width: 320, row_height: 200, gap: 10 }
+  wide = Picture { width: 8, height: 5 }
+  var gallery = GrowingGallery.new(options)
+  _ = gallery.add([wide, wide] + List.filled(30, paired))
+  expect gallery.bookmark() == Bookmark { settled_count: 1, bottom: 200 }
+  expect gallery.add([square]) fails GroupTooWide { first: 2 }
+
+  var freed = GrowingGallery.resume(gallery.bookmark(), options)
+  var in_two_batches = copy freed
+  open_pictures = [wide] + List.filled(29, paired) + [square]
+  growth = freed.add(open_pictures + [square])
+  expect growth.open.last() == Rectangle { x: 0, y: 431, width: 200, height: 200 }
+  expect growth.height == 631
+
+  // Clearing the mark moves nothing by itself.
+  expect in_two_batches.add(open_pictures) == gallery.add([])
+  expect in_two_batches.add([square]).open == growth.open
+}
+
 test "a batch that would take the positions past 2^56 is refused" {
   var gallery = GrowingGallery {
     options: gapped,
