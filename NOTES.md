@@ -1,7 +1,7 @@
 # Notes
 
 ## Open questions about the spec
-- **Should a short last row match a row that has settled?** Here it doesn't, so `match_last_row` does nothing in a growing gallery with 1 open row. The ticket gives no such exception, but a bookmark's two numbers don't tell the settled row's height, or whether it's featured. So a resumed gallery couldn't match it, and rule 11 outranks the ticket. Keeping that row open could change later breaks, against rule 13. Matching it would take a third number in the bookmark, which servers would have to carry.
+None.
 
 ## Rules that must always hold
 1. Every full row, gaps included, is exactly as wide as the container.
@@ -20,10 +20,12 @@
 14. With it on, a short last row is exactly as tall as the row above is drawn. It stays at its target only if there's no row above, either row has a featured picture, the row above is under 4/5 or over 5/4 of the row height, it wouldn't be short at the new height, or the row above has settled.
 15. A matched row that repeats the start of a longer row above it stands exactly under those pictures, in whole, growing and resumed galleries alike. It repeats them if every one of its pictures has exactly the proportions of the one at its place above, in any unit.
 16. Of two sets of breaks that stray equally, the one whose earlier rows hold fewer pictures wins, in a long gallery as in a short one. README.md gives the limit past which a tie can't be recognized.
+17. A short last row is never matched to a row that has settled, so `match_last_row` does nothing with one open row. A bookmark stays two numbers.
 
 ## Other rules
 - A featured picture gets more room by its whole row aiming at a taller target, so its neighbors grow with it. That's an aim and not a promise: a featured panorama can't be wider than the container.
 - Straying least outranks a featured picture's size, so featuring a picture can leave it unchanged, or shrink it if another is featured too.
+- Featuring a picture can also shrink it by costing its row the match, though no other picture is featured.
 - Straying is measured in ratios and not pixels, so half the target is as bad as double.
 - Straying goes by exact heights, and not by those that are drawn, even where pictures under a pixel wide make a row much lower.
 - "Within a pixel" means that moving one side of the rectangle, either its width or its height, by at most a pixel would make its proportions exact.

@@ -51,7 +51,7 @@ Sizes are whole numbers from 1 to 2³¹ − 1, and the gap may be 0. Building a 
 
 `layout` fails with `GroupTooWide { first }` if a group can't fit in a row even at a pixel for each picture, and with `TooTall` if the gallery's height wouldn't fit in an Int.
 
-Featuring is an aim and not a promise. Straying least comes first, so featuring a picture can leave it unchanged, or rarely shrink it. Take a square, a featured 2:3 and a 4:1, in 900 pixels at a row height of 200: featuring the 4:1 as well takes it from 200 high to 159.
+Featuring is an aim and not a promise. Straying least comes first, so featuring a picture can leave it unchanged, or rarely shrink it. Take a square, a featured 2:3 and a 4:1, in 900 pixels at a row height of 200: featuring the 4:1 as well takes it from 200 high to 159. With `match_last_row`, featuring a picture can also shrink it by costing its row the match. In 320 pixels with a featured height of 220, a 3:4 below a 4:3 goes from 240 high to 220.
 
 ## Matching the last row
 A short last row stays at its target, while the rows above it are scaled to fit, so like pictures change size at the bottom. With `match_last_row`, it takes the height that the row above is drawn at.

@@ -145,6 +145,12 @@ test "a row isn't matched if it or the row above has a featured picture" {
   expect sizes(above) == [(630, 210), (200, 200)] and above.is_last_row_short
 }
 
+test "featuring a picture can shrink it, by costing its row the match" {
+  options = Options { ..matching(320), featured_height: 220 }
+  (is_featured, size) = each((false, (180, 240)), (true, (165, 220)))
+  expect sizes(layout([shape(4, 3), Picture { ..shape(3, 4), is_featured }], options))[1] == size
+}
+
 test "any featured picture in those two rows counts, even with no extra height, and no other does" {
   at = each(0..8)
   var pictures = List.filled(8, square)
