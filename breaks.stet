@@ -65,7 +65,6 @@ fn plan_rows(pictures: [Picture], options: Options) -> List<Plan> fails GroupToo
   var plans = List.filled(pictures.size, Plan { row_end: 0, cost: Total {} })
   for start in reverse 0..pictures.size {
     invariant is_planned_from(pictures, options, plans, start)
-    invariant every i, plan in plans { plan.cost.carried <= plans.size - i }
 
     if start > 0 and pictures[start - 1].keep_with_next { continue }
     plans[start] = best_plan(pictures, ratios, options, start, plans)
@@ -157,7 +156,6 @@ fn best_plan(
         and least.value() == cost_via(pictures, options, plans, start, row_end)
     }
 
-    invariant least.carried <= plans.size - start
     invariant identical(ratio_sum, ratios_between(pictures, start, at))
     invariant is_featured == has_featured(pictures, start, at)
     invariant if cut > 0 {

@@ -126,8 +126,6 @@ proof fn settling_keeps_the_last_row(
 
   if rectangles.find_last_where(each => each.x == 0) is some(last) {
     if rectangles[..last].find_last_where(each => each.x == 0) is some(above) {
-      prove row_count(rectangles[above + 1..]) == 1
-      prove row_count(rectangles[above..]) == 2
       prove if above >= count { row_count(rectangles[count..]) >= 2 }
     }
   }

@@ -96,8 +96,6 @@ proof fn few_grains_are_little(amount: F64) {
   }
 
   prove amount < 1e7
-  prove if amount >= 1.0 { amount * 1e12 >= 1e11 and amount * 1e17 >= 1e16 }
-  prove amount < 1.0
 }
 
 proof fn near_one(x: F64, amount: F64) {

@@ -37,9 +37,6 @@ pub fn Row.place(self, top: Int, gap: Gap) -> List<Rectangle> {
   var rectangles = List<Rectangle>(), x = 0
   for at, width in @widths {
     invariant rectangles.size == at and x == @widths[..at].sum() + at * gap and x >= 0
-    invariant if at > 0 {
-      rectangles[0].x == 0 and x == rectangles[at - 1].x + rectangles[at - 1].width + gap
-    }
 
     rectangles.push(Rectangle { x, y: top, width, height: @height })
     x += width + gap
