@@ -223,7 +223,7 @@ Past that, either set may win. So may either if several near ties within those r
 
 A last row that would have to grow to fill the container stays at its target, unless it's matched to the row above. Either way it lines up on the left, and counts as not straying. If it's too wide, it shrinks to fit like any other row. One that's within half a pixel of the edge counts as full.
 
-The time grows with the number of pictures times the number that fit in a row at `row_height`. A million pictures at six to a row take about 0.2 s, and at 200 to a row about 2 s. A container so wide that 80,000 share one row takes about 20 s.
+The time grows with the number of pictures times the number that fit in a row at `row_height`. A million pictures at six to a row take about 0.2 s, and at 200 to a row about 2.5 s. A container so wide that 80,000 share one row takes about 25 s.
 
 ## What's proved
 ### Every layout
