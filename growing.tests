@@ -106,6 +106,17 @@ test "an open row takes the featured height once a featured picture joins it" {
   }
 }
 
+test "a featured picture that fills a row by itself settles at the featured height" {
+  var gallery = GrowingGallery.new(Options { ..gapless, featured_height: 600 })
+  large = Rectangle { x: 0, y: 200, width: 600, height: 600 }
+  first = gallery.add(squares(3) + [featured])
+  expect first.open.last() == large and not first.is_last_row_short
+
+  second = gallery.add(squares(4))
+  expect second.settled == row_of_squares(3, 0, gap: 0) + [large] and second.height == 1200
+  expect gallery.bookmark() == Bookmark { settled_count: 4, bottom: 800 }
+}
+
 test "a group that's too wide is named by its place in the whole gallery, and changes nothing" {
   var gallery = GrowingGallery.new(gapped)
   _ = gallery.add(squares(6) + [paired])
@@ -197,6 +208,17 @@ test "a gallery goes on from a bookmark" {
 
 test "the first bookmark begins at the top" { expect resumed(0, 0) == GrowingGallery.new(gapped) }
 
+test "a bookmark that no gallery could have given is accepted" {
+  var gallery = resumed(1000, 1)
+  expect gallery.add([square]) == Growth {
+    first: 1000,
+    settled: [],
+    open: row_of_squares(1, 11),
+    height: 211,
+    is_last_row_short: true,
+  }
+}
+
 const quadrillion = 10.pow(15)
 
 test "a bookmark is refused if a number is negative, just one is 0, or the count is too large" {
@@ -224,6 +246,13 @@ test "a gallery counts on from the largest bookmark" {
   expect gallery.add(squares(7)).first == quadrillion
   expect gallery.bookmark() == Bookmark { settled_count: quadrillion + 3, bottom: 410 }
   expect gallery.add(List.filled(58, paired)) fails GroupTooWide { first: quadrillion + 7 }
+}
+
+test "a gallery that has counted past the largest bookmark gives one that's refused" {
+  var gallery = resumed(quadrillion, 200)
+  _ = gallery.add(squares(7))
+  expect gallery.bookmark() == Bookmark { settled_count: quadrillion + 3, bottom: 410 }
+  expect GrowingGallery.resume(gallery.bookmark(), gapped) fails BadBookmark {}
 }
 
 test "a gallery may be 2^63 - 1 pixels tall, and no more" {
@@ -439,6 +468,27 @@ test "a matched row stands in the columns above, as the gallery grows and after 
 
   var again = GrowingGallery.resume(gallery.bookmark(), options)
   expect again.add(squares(5)).open == growth.open
+}
+
+test "an open row loses its match once it wouldn't be short at that height" {
+  var gallery = GrowingGallery.new(Options { ..matching, width: 652 }, open_rows: 3)
+  matched = gallery.add(squares(11))
+  expect matched.open.last() == Rectangle { x: 221, y: 663, width: 210, height: 211 }
+  expect matched.height == 874 and gallery.bookmark() == Bookmark { settled_count: 3, bottom: 211 }
+
+  plain = gallery.add(squares(1))
+  expect plain.open.last_items(3) == row_of_squares(3, 663) and plain.is_last_row_short
+  expect plain.height == 863 and gallery.bookmark() == Bookmark { settled_count: 3, bottom: 211 }
+}
+
+test "a refused batch doesn't cost the last row its match or its columns" {
+  var gallery = GrowingGallery.new(Options { ..matching, width: 652 })
+  _ = gallery.add(squares(4))
+  expect gallery.add(List.filled(61, paired)) fails GroupTooWide { first: 4 }
+
+  growth = gallery.add(squares(1))
+  expect growth.open.last() == Rectangle { x: 221, y: 221, width: 210, height: 211 }
+  expect growth.height == 432
 }
 
 test "a matched row comes back the same after an empty batch or a bookmark" {

@@ -147,6 +147,20 @@ test "a short last row with a featured picture stays at the featured height" {
   expect gallery.height == 152 and gallery.is_last_row_short
 }
 
+test "featuring a picture can shrink it, if another is featured too" {
+  options = Options { width: 900, row_height: 200 }
+  pair = [square, Picture { ..portrait, is_featured: true }]
+  strip = Picture { width: 4, height: 1 }
+  one = layout(pair + [strip], options)
+  expect one.rectangles[..2].all(place => place.height == 540) and one.is_last_row_short
+  expect one.rectangles[2] == Rectangle { x: 0, y: 540, width: 800, height: 200 }
+
+  both = layout(pair + [Picture { ..strip, is_featured: true }], options)
+  expect both.rectangles.map(place => (place.width, place.height))
+    == [(159, 159), (106, 159), (635, 159)]
+  expect both.height == 159 and not both.is_last_row_short
+}
+
 test "a failure says what went wrong" {
   expect "{GroupTooWide { first: 4 }}"
     == "the group that begins at picture 4 can't fit in one row, even at a pixel each"

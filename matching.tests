@@ -50,6 +50,13 @@ test "a matched row's widths are rounded at its new height" {
   expect gallery.height == 422 and gallery.is_last_row_short
 }
 
+test "a matched row stays short, though its nearest widths would reach the edge" {
+  gallery = layout([shape(636, 211)] + List.filled(6, shape(1, 2)), matching(636))
+  expect sizes(gallery)[1..]
+    == [(106, 211), (105, 211), (106, 211), (105, 211), (106, 211), (105, 211)]
+  expect gallery.height == 422 and gallery.is_last_row_short
+}
+
 test "like pictures in a matched row stand in columns" {
   portraits = List.filled(27, shape(2, 3))
   gallery = layout(portraits, matching(1797))
@@ -68,6 +75,12 @@ test "pictures are alike if their proportions are, in any unit" {
   expect sizes(gallery)[..3] == [(309, 206), (138, 206), (275, 206)]
   expect places(gallery)[3..] == [(0, 216, 309, 206), (319, 216, 138, 206)]
   expect gallery.height == 422
+}
+
+test "a mark doesn't cost a pair its columns" {
+  pictures = [square, square, square, Picture { ..square, keep_with_next: true }, square]
+  expect places(layout(pictures, matching(652, gap: 10)))[3..]
+    == [(0, 221, 211, 211), (221, 221, 210, 211)]
 }
 
 test "a matched row only takes the columns of a longer row" {
