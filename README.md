@@ -250,7 +250,7 @@ The time grows with the number of pictures times the number that fit in a row at
 Both have these limits:
 - They go by exact heights, and not by those that are drawn. A picture that would be under a pixel wide is drawn a whole pixel wide, so a row with many of those is drawn lower.
 - They don't compare with breaks that squeeze a row to under a millionth of its target, unless that row is a single picture or group.
-- Each row's straying is worked out in floats, and rounded down to a multiple of 10⁻¹⁷. straying.stet has the definitions.
+- Each row's straying is worked out in floats, and rounded down to a multiple of 10⁻¹⁷. rules/straying.stet has the definitions.
 
 ### A growing gallery
 - A batch places the open rows' pictures and its own exactly as `layout` would, one gap below the settled rows. So the breaks are the best for those pictures, though not always for the whole gallery.

@@ -3,7 +3,7 @@
 
 must not panic
 
-import ./straying { grains, straying }
+import ./rules/straying { grains, straying }
 
 // What each row loses to rounding adds up too, and over millions of rows it has to stay under a
 // tie's margin. So a grain is no coarser than a float's own error in an ordinary row.

@@ -1,15 +1,15 @@
 // A gallery that takes its pictures in batches, and only ever moves its last few rows.
 
-part growing_laws
+part proofs/growing
 
 must not panic
 
 import ./justified { GroupTooWide, Layout, Options, Picture, Rectangle, TooTall, layout }
-import ./rules {
+import ./rules/placement {
   are_inside, are_moved_down, columns_line_up, ends_rightly, form_justified_rows, groups_fit_from,
   is_not_blown_up, is_unfit_group, keep_groups, keep_their_shapes, never_overlap, row_count,
 }
-import ./straying { moving_keeps_the_rows, row_ends, stray_least }
+import ./rules/straying { moving_keeps_the_rows, row_ends, stray_least }
 
 // How many rows at the bottom of a growing gallery may still move.
 pub type OpenRows = Int where it >= 1

@@ -7,10 +7,10 @@ must not panic
 import ./breaks
 import ./growing
 import ./matching
-import ./matching_laws
+import ./proofs/full_rows
 import ./row
-import ./rules
-import ./straying
+import ./rules/placement
+import ./rules/straying
 
 // The longest side that a PNG can have.
 pub const max_pixels = 0x7fff_ffff
@@ -88,17 +88,20 @@ pub type BadBookmark = growing.BadBookmark
 pub fn layout(pictures: [Picture], options: Options) -> Layout fails GroupTooWide | TooTall {
   claim terminates
   claim if succeeds { result.rectangles.size == pictures.size }
-  claim if succeeds { rules.keep_their_shapes(pictures, result.rectangles) }
-  claim if succeeds { rules.form_justified_rows(result.rectangles, options) }
-  claim if succeeds { rules.keep_groups(pictures, result.rectangles) }
+  claim if succeeds { placement.keep_their_shapes(pictures, result.rectangles) }
+  claim if succeeds { placement.form_justified_rows(result.rectangles, options) }
+  claim if succeeds { placement.keep_groups(pictures, result.rectangles) }
   claim if succeeds {
-    rules.are_inside(result.rectangles, options.width, result.height)
+    placement.are_inside(result.rectangles, options.width, result.height)
   }
 
-  claim if succeeds { rules.never_overlap(result.rectangles) }
-  claim if succeeds { rules.ends_rightly(pictures, options, result, settled: 0) }
+  claim if succeeds { placement.never_overlap(result.rectangles) }
   claim if succeeds {
-    rules.are_rows(pictures, options, straying.row_ends(result.rectangles))
+    placement.ends_rightly(pictures, options, result, settled: 0)
+  }
+
+  claim if succeeds {
+    placement.are_rows(pictures, options, straying.row_ends(result.rectangles))
   }
 
   claim if succeeds {
@@ -112,35 +115,37 @@ pub fn layout(pictures: [Picture], options: Options) -> Layout fails GroupTooWid
   }
 
   claim if succeeds {
-    matching_laws.full_rows_are_plain(pictures, options, result.rectangles)
+    full_rows.full_rows_are_plain(pictures, options, result.rectangles)
   }
 
-  claim (fails GroupTooWide { .. }) == not rules.groups_fit_from(pictures, options, 0)
+  claim (fails GroupTooWide { .. }) == not placement.groups_fit_from(pictures, options, 0)
   claim if fails GroupTooWide { first } {
-    rules.is_unfit_group(pictures, options, first)
-      and rules.groups_fit_from(pictures, options, first + 1)
+    placement.is_unfit_group(pictures, options, first)
+      and placement.groups_fit_from(pictures, options, first + 1)
   }
 
-  claim if fails TooTall { .. } { rules.height_bound(pictures, options) > 1 << 62 }
+  claim if fails TooTall { .. } { placement.height_bound(pictures, options) > 1 << 62 }
 
   ends = breaks.choose_row_ends(pictures, options)
   var rectangles = List<Rectangle>(), bottom = 0
   for at, end in ends {
-    invariant rectangles.size == rules.reach(ends[..at])
+    invariant rectangles.size == placement.reach(ends[..at])
     invariant straying.row_ends(rectangles) == ends[..at]
-    invariant matching_laws.full_rows_are_plain(pictures, options, rectangles)
-    invariant rectangles.size <= pictures.size and rules.can_break(pictures, rectangles.size)
+    invariant full_rows.full_rows_are_plain(pictures, options, rectangles)
+    invariant rectangles.size <= pictures.size and placement.can_break(pictures, rectangles.size)
 
     // The rows so far are a good layout by themselves.
-    invariant rules.keep_their_shapes(pictures, rectangles)
-    invariant rules.form_justified_rows(rectangles, options)  // Only the last may be short.
-    invariant rules.keep_groups(pictures, rectangles)  // Rows only end where a break is allowed.
-    invariant rules.never_overlap(rectangles)  // Each new row goes below the bottom.
+    invariant placement.keep_their_shapes(pictures, rectangles)
+    invariant placement.form_justified_rows(rectangles, options)  // Only the last may be short.
+
+    // Rows only end where a break is allowed.
+    invariant placement.keep_groups(pictures, rectangles)
+    invariant placement.never_overlap(rectangles)  // Each new row goes below the bottom.
     invariant if rectangles.size < pictures.size {
-      bottom <= rules.height_bound(pictures[..rectangles.size], options)
+      bottom <= placement.height_bound(pictures[..rectangles.size], options)
     }
 
-    invariant rules.are_inside(rectangles, options.width, bottom)
+    invariant placement.are_inside(rectangles, options.width, bottom)
     invariant if rectangles.last() is some(last) {
       last.y + last.height == bottom
         and (last.x + last.width == options.width or rectangles.size == pictures.size)
@@ -149,8 +154,8 @@ pub fn layout(pictures: [Picture], options: Options) -> Layout fails GroupTooWid
     }
 
     invariant if rectangles.size == pictures.size {
-      rules.is_not_blown_up(pictures, options, rectangles, settled: 0)
-        and rules.columns_line_up(pictures, options, rectangles, settled: 0)
+      placement.is_not_blown_up(pictures, options, rectangles, settled: 0)
+        and placement.columns_line_up(pictures, options, rectangles, settled: 0)
     }
 
     start = rectangles.size

@@ -4,11 +4,11 @@ must not panic
 
 import ./justified { Options, Picture, Pixels, Rectangle }
 import ./row { Row, is_short, last_row }
-import ./rules {
+import ./rules/placement {
   are_alike, fill_the_room, form_justified_rows, height_to_match, is_beside, keep_their_shapes,
   keeps_proportions,
 }
-import ./straying
+import ./rules/straying
 import ./widths { Height }
 
 // Scales the last row, given the rectangles of all the pictures before it.

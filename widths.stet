@@ -3,7 +3,7 @@
 must not panic
 
 import ./justified { Picture, max_pixels }
-import ./rules { keeps_proportions }
+import ./rules/placement { keeps_proportions }
 
 // Stands for every width that no container could hold, so that a row's widths can be added up.
 const too_wide = max_pixels + 1

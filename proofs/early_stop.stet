@@ -1,8 +1,8 @@
 // Why the search for a row's end may stop early. Nothing here is built.
 
-import ./justified { Options, Picture, max_pixels }
-import ./rules { can_break, is_row }
-import ./straying {
+import ../justified { Options, Picture, max_pixels }
+import ../rules/placement { can_break, is_row }
+import ../rules/straying {
   fullness, grains, has_featured, is_crammed, max_proved_pictures, ratio, ratios_between, room_for,
   row_cost, straying, straying_is_as_documented, target, width_at_target,
 }

@@ -1,9 +1,9 @@
 // Why `match_last_row` changes nothing but a short last row. Only the prover uses these.
 
-import ./justified { Layout, Options, Picture, Rectangle, layout }
-import ./row { full_row, last_row }
-import ./rules { fits }
-import ./straying { has_featured, row_ends, target }
+import ../justified { Layout, Options, Picture, Rectangle, layout }
+import ../row { full_row, last_row }
+import ../rules/placement { fits }
+import ../rules/straying { has_featured, row_ends, target }
 
 // The two layouts have the same breaks, and can only differ in a last row that's short.
 pub proof fn matching_only_changes_a_short_last_row(

@@ -1,9 +1,9 @@
 // What the choice of breaks means for the heights that a viewer sees.
 
-import ./justified { Layout, Options, Picture, layout }
-import ./rules { are_rows, reach }
+import ../justified { Layout, Options, Picture, layout }
+import ../rules/placement { are_rows, reach }
 import ./early_stop { ratios_are_in_range }
-import ./straying {
+import ../rules/straying {
   are_rivals, has_featured, ratios_between, room_for, row_cost, row_ends, straying,
   straying_is_as_documented, target, total_cost, grains,
 }

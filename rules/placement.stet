@@ -1,6 +1,6 @@
 // The terms that the package's claims are written in. They call none of the code that they judge.
 
-import ./justified { Layout, Options, Picture, Rectangle }
+import ../justified { Layout, Options, Picture, Rectangle }
 import ./straying { has_featured, target }
 
 // Whether moving one side by at most a pixel would make the proportions exact.

@@ -1,7 +1,7 @@
 // How far some breaks stray, for the package's claims. This calls none of the code that it judges.
 
-import ./justified { Options, Picture, Rectangle }
-import ./rules { are_moved_down, are_rows, can_break, reach }
+import ../justified { Options, Picture, Rectangle }
+import ./placement { are_moved_down, are_rows, can_break, reach }
 
 // The proof that the search may stop early needs the floats' rounding to stay small. So it's for
 // galleries up to this size, and leaves out rows that are crammed.
