@@ -5,14 +5,16 @@ part proofs/breaks
 must not panic
 
 import ./cost { Total, cost_of }
+import ./justified { GroupTooWide, Options, Picture }
 import ./proofs/early_stop {
   has_cut, is_cut, is_nearly_a_row, longer_rows_have_the_cut, parts_cost_less,
 }
-import ./justified { GroupTooWide, Options, Picture }
-import ./rules/placement { are_rows, can_break, groups_fit_from, is_row, is_unfit_group, reach }
+import ./rules/rows {
+  are_rows, can_break, groups_fit_from, has_featured, is_row, is_unfit_group, reach,
+}
 import ./rules/straying {
-  are_rivals, has_featured, is_crammed, max_proved_pictures, ratio, ratios_between, room_for,
-  row_cost, stray_least, total_cost, width_at_target,
+  are_rivals, is_crammed, max_proved_pictures, ratio, ratios_between, room_for, row_cost,
+  stray_least, total_cost, width_at_target,
 }
 
 // Totals this close are a tie, so that the noise in a float's last bits doesn't choose the breaks.

@@ -5,11 +5,13 @@ part proofs/growing
 must not panic
 
 import ./justified { GroupTooWide, Layout, Options, Picture, Rectangle, TooTall, layout }
+import ./proofs/reading_rows { moving_keeps_the_rows }
+import ./rules/ending { columns_line_up, ends_rightly, is_not_blown_up }
 import ./rules/placement {
-  are_inside, are_moved_down, columns_line_up, ends_rightly, form_justified_rows, groups_fit_from,
-  is_not_blown_up, is_unfit_group, keep_groups, keep_their_shapes, never_overlap, row_count,
+  are_inside, are_moved_down, form_justified_rows, keep_groups, keep_their_shapes, never_overlap,
 }
-import ./rules/straying { moving_keeps_the_rows, row_ends, stray_least }
+import ./rules/rows { groups_fit_from, is_unfit_group, row_count, row_ends }
+import ./rules/straying { stray_least }
 
 // How many rows at the bottom of a growing gallery may still move.
 pub type OpenRows = Int where it >= 1

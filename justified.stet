@@ -7,10 +7,15 @@ must not panic
 import ./breaks
 import ./growing
 import ./matching
-import ./proofs/full_rows
+import ./proofs/full_rows { full_rows_are_plain }
+import ./proofs/reading_rows { one_more_row }
 import ./row
-import ./rules/placement
-import ./rules/straying
+import ./rules/ending { columns_line_up, ends_rightly, is_not_blown_up }
+import ./rules/placement {
+  are_inside, form_justified_rows, height_bound, keep_groups, keep_their_shapes, never_overlap,
+}
+import ./rules/rows { are_rows, can_break, groups_fit_from, is_unfit_group, reach, row_ends }
+import ./rules/straying { stray_least }
 
 // The longest side that a PNG can have.
 pub const max_pixels = 0x7fff_ffff
@@ -88,64 +93,53 @@ pub type BadBookmark = growing.BadBookmark
 pub fn layout(pictures: [Picture], options: Options) -> Layout fails GroupTooWide | TooTall {
   claim terminates
   claim if succeeds { result.rectangles.size == pictures.size }
-  claim if succeeds { placement.keep_their_shapes(pictures, result.rectangles) }
-  claim if succeeds { placement.form_justified_rows(result.rectangles, options) }
-  claim if succeeds { placement.keep_groups(pictures, result.rectangles) }
-  claim if succeeds {
-    placement.are_inside(result.rectangles, options.width, result.height)
-  }
+  claim if succeeds { keep_their_shapes(pictures, result.rectangles) }
+  claim if succeeds { form_justified_rows(result.rectangles, options) }
+  claim if succeeds { keep_groups(pictures, result.rectangles) }
+  claim if succeeds { are_inside(result.rectangles, options.width, result.height) }
 
-  claim if succeeds { placement.never_overlap(result.rectangles) }
-  claim if succeeds {
-    placement.ends_rightly(pictures, options, result, settled: 0)
-  }
+  claim if succeeds { never_overlap(result.rectangles) }
+  claim if succeeds { ends_rightly(pictures, options, result, settled: 0) }
 
-  claim if succeeds {
-    placement.are_rows(pictures, options, straying.row_ends(result.rectangles))
-  }
+  claim if succeeds { are_rows(pictures, options, row_ends(result.rectangles)) }
 
-  claim if succeeds {
-    straying.stray_least(pictures, options, straying.row_ends(result.rectangles))
-  }
+  claim if succeeds { stray_least(pictures, options, row_ends(result.rectangles)) }
 
   // These two show that `match_last_row` changes no break, and no full row.
   claim if succeeds {
     breaks.choose_row_ends(pictures, options) returns chosen
-      and chosen == straying.row_ends(result.rectangles)
+      and chosen == row_ends(result.rectangles)
   }
 
-  claim if succeeds {
-    full_rows.full_rows_are_plain(pictures, options, result.rectangles)
-  }
+  claim if succeeds { full_rows_are_plain(pictures, options, result.rectangles) }
 
-  claim (fails GroupTooWide { .. }) == not placement.groups_fit_from(pictures, options, 0)
+  claim (fails GroupTooWide { .. }) == not groups_fit_from(pictures, options, 0)
   claim if fails GroupTooWide { first } {
-    placement.is_unfit_group(pictures, options, first)
-      and placement.groups_fit_from(pictures, options, first + 1)
+    is_unfit_group(pictures, options, first) and groups_fit_from(pictures, options, first + 1)
   }
 
-  claim if fails TooTall { .. } { placement.height_bound(pictures, options) > 1 << 62 }
+  claim if fails TooTall { .. } { height_bound(pictures, options) > 1 << 62 }
 
   ends = breaks.choose_row_ends(pictures, options)
   var rectangles = List<Rectangle>(), bottom = 0
   for at, end in ends {
-    invariant rectangles.size == placement.reach(ends[..at])
-    invariant straying.row_ends(rectangles) == ends[..at]
-    invariant full_rows.full_rows_are_plain(pictures, options, rectangles)
-    invariant rectangles.size <= pictures.size and placement.can_break(pictures, rectangles.size)
+    invariant rectangles.size == reach(ends[..at])
+    invariant row_ends(rectangles) == ends[..at]
+    invariant full_rows_are_plain(pictures, options, rectangles)
+    invariant rectangles.size <= pictures.size and can_break(pictures, rectangles.size)
 
     // The rows so far are a good layout by themselves.
-    invariant placement.keep_their_shapes(pictures, rectangles)
-    invariant placement.form_justified_rows(rectangles, options)  // Only the last may be short.
+    invariant keep_their_shapes(pictures, rectangles)
+    invariant form_justified_rows(rectangles, options)  // Only the last may be short.
 
     // Rows only end where a break is allowed.
-    invariant placement.keep_groups(pictures, rectangles)
-    invariant placement.never_overlap(rectangles)  // Each new row goes below the bottom.
+    invariant keep_groups(pictures, rectangles)
+    invariant never_overlap(rectangles)  // Each new row goes below the bottom.
     invariant if rectangles.size < pictures.size {
-      bottom <= placement.height_bound(pictures[..rectangles.size], options)
+      bottom <= height_bound(pictures[..rectangles.size], options)
     }
 
-    invariant placement.are_inside(rectangles, options.width, bottom)
+    invariant are_inside(rectangles, options.width, bottom)
     invariant if rectangles.last() is some(last) {
       last.y + last.height == bottom
         and (last.x + last.width == options.width or rectangles.size == pictures.size)
@@ -154,8 +148,8 @@ pub fn layout(pictures: [Picture], options: Options) -> Layout fails GroupTooWid
     }
 
     invariant if rectangles.size == pictures.size {
-      placement.is_not_blown_up(pictures, options, rectangles, settled: 0)
-        and placement.columns_line_up(pictures, options, rectangles, settled: 0)
+      is_not_blown_up(pictures, options, rectangles, settled: 0)
+        and columns_line_up(pictures, options, rectangles, settled: 0)
     }
 
     start = rectangles.size
@@ -169,7 +163,7 @@ pub fn layout(pictures: [Picture], options: Options) -> Layout fails GroupTooWid
     top = if start == 0 { 0 } else { bottom.checked_add(options.gap) else fail TooTall {} }
     bottom = top.checked_add(scaled.height) else fail TooTall {}
     placed = scaled.place(top, options.gap)
-    proof straying.one_more_row(rectangles, placed)
+    proof one_more_row(rectangles, placed)
     rectangles.append(placed)
   }
 

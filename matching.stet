@@ -4,11 +4,9 @@ must not panic
 
 import ./justified { Options, Picture, Pixels, Rectangle }
 import ./row { Row, is_short, last_row }
-import ./rules/placement {
-  are_alike, fill_the_room, form_justified_rows, height_to_match, is_beside, keep_their_shapes,
-  keeps_proportions,
-}
-import ./rules/straying
+import ./rules/ending { are_alike, fill_the_room, height_to_match }
+import ./rules/placement { form_justified_rows, is_beside, keep_their_shapes, keeps_proportions }
+import ./rules/rows { target }
 import ./widths { Height }
 
 // Scales the last row, given the rectangles of all the pictures before it.
@@ -24,7 +22,7 @@ pub fn scale_last_row(
   proved require every place in placed { place.x + place.width <= options.width }
 
   spec row = pictures[placed.size..]
-  spec aim = straying.target(options, row.any(picture => picture.is_featured))
+  spec aim = target(options, row.any(picture => picture.is_featured))
   spec matched = height_to_match(pictures, options, placed, settled: 0)
   claim result.shows(row)
   claim if fill_the_room(row, aim, room) {
@@ -46,8 +44,8 @@ pub fn scale_last_row(
   }
 
   last = pictures[placed.size..]
-  target = options.target(last.any(picture => picture.is_featured))
-  above = row_to_match(pictures, options, placed, room) else return last_row(last, room, target)
+  own_height = options.target(last.any(picture => picture.is_featured))
+  above = row_to_match(pictures, options, placed, room) else return last_row(last, room, own_height)
   height = placed[placed.size - 1].height
   if not repeats_start_of(pictures[above..placed.size], last) {
     return last_row(last, room, height)

@@ -3,7 +3,8 @@
 must not panic
 
 import ./justified { Gap, Picture, Pixels, Rectangle, max_pixels }
-import ./rules/placement { fill_the_room, is_beside, keeps_proportions, never_overlap }
+import ./rules/ending { fill_the_room }
+import ./rules/placement { is_beside, keeps_proportions, never_overlap }
 import ./shares { share_out }
 import ./widths { Height, Rounding, exact_width_is_allowed, parts_at, parts_per_pixel, width_at }
 

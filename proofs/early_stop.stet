@@ -1,11 +1,12 @@
 // Why the search for a row's end may stop early. Nothing here is built.
 
 import ../justified { Options, Picture, max_pixels }
-import ../rules/placement { can_break, is_row }
+import ../rules/rows { can_break, has_featured, is_row, target }
 import ../rules/straying {
-  fullness, grains, has_featured, is_crammed, max_proved_pictures, ratio, ratios_between, room_for,
-  row_cost, straying, straying_is_as_documented, target, width_at_target,
+  fullness, grains, is_crammed, max_proved_pictures, ratio, ratios_between, room_for, row_cost,
+  straying, width_at_target,
 }
+import ./formula { straying_is_as_documented }
 
 // Whether these pictures would fill four fifths of the container at the lower target, with no gaps.
 pub spec fn is_nearly_a_row(pictures: [Picture], options: Options, start: Int, end: Int) -> Bool {

@@ -2,8 +2,7 @@
 
 import ../justified { Layout, Options, Picture, Rectangle, layout }
 import ../row { full_row, last_row }
-import ../rules/placement { fits }
-import ../rules/straying { has_featured, row_ends, target }
+import ../rules/rows { fits, has_featured, row_ends, target }
 
 // The two layouts have the same breaks, and can only differ in a last row that's short.
 pub proof fn matching_only_changes_a_short_last_row(

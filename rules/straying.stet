@@ -1,7 +1,7 @@
-// How far some breaks stray, for the package's claims. This calls none of the code that it judges.
+// The rule for the choice of breaks: how far they stray, and that no others stray less.
 
-import ../justified { Options, Picture, Rectangle }
-import ./placement { are_moved_down, are_rows, can_break, reach }
+import ../justified { Options, Picture }
+import ./rows { are_rows, can_break, has_featured, reach, target }
 
 // The proof that the search may stop early needs the floats' rounding to stay small. So it's for
 // galleries up to this size, and leaves out rows that are crammed.
@@ -28,29 +28,6 @@ pub spec fn are_rivals(pictures: [Picture], options: Options, ends: [Int]) -> Bo
     and every i, end in ends { not is_crammed(pictures, options, reach(ends[..i]), end) }
 }
 
-// Reads the rows' ends off a layout, where a row begins wherever x is 0.
-pub spec fn row_ends(rectangles: [Rectangle]) -> [Int] {
-  decreases rectangles.size
-
-  start = rectangles.find_last_where(rectangle => rectangle.x == 0) else return []
-  row_ends(rectangles[..start]) + [rectangles.size]
-}
-
-pub proof fn one_more_row(above: [Rectangle], row: [Rectangle]) {
-  require row.size > 0 and row[0].x == 0 and every i in 1..row.size { row[i].x > 0 }
-  claim row_ends(above + row) == row_ends(above) + [above.size + row.size]
-}
-
-pub proof fn moving_keeps_the_rows(rectangles: [Rectangle], distance: Int, moved: [Rectangle]) {
-  require are_moved_down(rectangles, distance, moved)
-  claim row_ends(moved) == row_ends(rectangles)
-  decreases rectangles.size
-
-  if rectangles.find_last_where(rectangle => rectangle.x == 0) is some(start) {
-    moving_keeps_the_rows(rectangles[..start], distance, moved[..start])
-  }
-}
-
 // How far the rows that end at these positions stray, in grains.
 pub spec fn total_cost(pictures: [Picture], options: Options, ends: [Int]) -> Int {
   claim 0 <= result <= ends.size * 10_000_000_000_000_000_000 * grains_in_one
@@ -71,19 +48,6 @@ pub spec fn ratios_between(pictures: [Picture], start: Int, end: Int) -> F64 {
   } else {
     0.0
   }
-}
-
-pub spec fn has_featured(pictures: [Picture], start: Int, end: Int) -> Bool {
-  any i, picture in pictures { start <= i < end and picture.is_featured }
-}
-
-// The height that a row aims at.
-pub spec fn target(options: Options, is_featured: Bool) -> Int {
-  claim options.row_height <= result <= 1 << 32
-
-  if not is_featured { return options.row_height }
-  if options.featured_height is some(given) { return given }
-  options.row_height + (options.row_height + 1) / 2
 }
 
 // How wide a row's pictures would be at its target height.
@@ -133,13 +97,4 @@ pub spec fn is_crammed(pictures: [Picture], options: Options, start: Int, end: I
 // A row's target height over its exact height.
 pub spec fn fullness(pictures: [Picture], options: Options, start: Int, end: Int) -> F64 {
   width_at_target(pictures, options, start, end) / room_for(end - start, options)
-}
-
-// The formula for straying is README.md's, to within rounding.
-pub proof fn straying_is_as_documented(width: F64, room: F64) {
-  require 1e-10 <= width <= 1e29, 1.0 <= room <= 3e9
-
-  spec x = width / room
-  claim straying(width, room) >= 0.0
-  claim (straying(width, room) - (x + 1.0 / x - 2.0)).abs() <= (x + 1.0 / x) * 1e-14
 }
