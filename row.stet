@@ -1,5 +1,7 @@
 // Scales one row of pictures, and rounds it to pixels.
 
+part proofs/row
+
 must not panic
 
 import ./justified { Gap, Picture, Pixels, Rectangle, max_pixels }
@@ -93,20 +95,6 @@ fn natural_width(pictures: [Picture], height: Height) -> Int {
   proof parts_add_up(pictures, height)
   parts = pictures.sum(picture => i128(parts_at(picture, height)))
   Int((parts + parts_per_pixel / 2) / parts_per_pixel)
-}
-
-proof fn parts_add_up(pictures: [Picture], height: Height) {
-  spec parts = pictures.sum(picture => i128(parts_at(picture, height)))
-
-  claim width_sum(pictures, height, :narrowest) * parts_per_pixel <= parts
-  claim parts <= width_sum(pictures, height, :widest) * parts_per_pixel
-
-  decreases pictures.size
-
-  if pictures.last() is some(last) {
-    parts_add_up(pictures[..pictures.size - 1], height)
-    exact_width_is_allowed(last, height)
-  }
 }
 
 fn fill(pictures: [Picture], room: Pixels, max_height: Height) -> Row {

@@ -1,5 +1,7 @@
 // Shares out whole pixels, so that rounding neither loses nor invents one.
 
+part proofs/shares
+
 must not panic
 
 import ./justified { Pixels, max_pixels }
@@ -43,9 +45,4 @@ fn portion(amount: Int, part: Int, whole: Int) -> Int {
   claim if part == whole { result == amount }
 
   if whole == 0 { 0 } else { Int((i128(amount) * part + whole / 2) / whole) }
-}
-
-proof fn portion_grows_slowly(amount: Int, part: Int, more: Int, whole: Int) {
-  require 0 <= amount <= whole and 0 <= part <= part + more <= whole
-  claim 0 <= portion(amount, part + more, whole) - portion(amount, part, whole) <= more
 }

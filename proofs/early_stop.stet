@@ -1,12 +1,13 @@
-// Why the search for a row's end may stop early. Nothing here is built.
+// Why the search for a row's end may stop early.
 
-import ../justified { Options, Picture, max_pixels }
+import ../justified { Options, Picture }
 import ../rules/rows { can_break, has_featured, is_row, target }
 import ../rules/straying {
-  fullness, grains, is_crammed, max_proved_pictures, ratio, ratios_between, room_for, row_cost,
-  straying, width_at_target,
+  fullness, grains, is_crammed, max_proved_pictures, ratios_between, room_for, row_cost, straying,
+  width_at_target,
 }
 import ./formula { straying_is_as_documented }
+import ./ratios { add_up, ratios_add_up, ratios_are_in_range, ratios_grow }
 
 // Whether these pictures would fill four fifths of the container at the lower target, with no gaps.
 pub spec fn is_nearly_a_row(pictures: [Picture], options: Options, start: Int, end: Int) -> Bool {
@@ -209,84 +210,4 @@ proof fn scaled_parts_add_up(
   claim left <= 1e30 and right <= 1e30 and left + right - 0.04 <= both * height / room <= 1e6
 
   prove (first + second) * 0.99999997 <= both
-}
-
-// Whether two sums come to no more than a third, allowing for this many roundings.
-spec fn add_up(first: F64, second: F64, both: F64, count: Int) -> Bool {
-  0 <= count <= max_proved_pictures and (first + second) * (1.0 - F64(count + 1) * 2e-15) <= both
-}
-
-proof fn ratios_add_up(pictures: [Picture], start: Int, cut: Int, end: Int) {
-  spec first = ratios_between(pictures, start, cut)
-
-  require 0 <= start < cut <= end <= pictures.size <= max_proved_pictures
-
-  claim add_up(
-    first,
-    ratios_between(pictures, cut, end),
-    ratios_between(pictures, start, end),
-    end - cut,
-  )
-
-  decreases end
-
-  ratios_are_in_range(pictures, start, cut)
-  if end > cut {
-    ratios_add_up(pictures, start, cut, end - 1)
-    ratios_are_in_range(pictures, start, end - 1)
-    spec second = ratios_between(pictures, cut, end - 1)
-    if end - 1 > cut { ratios_are_in_range(pictures, cut, end - 1) }
-
-    one_more_adds_up(
-      first,
-      second,
-      ratios_between(pictures, start, end - 1),
-      ratio(pictures[end - 1]),
-      end - 1 - cut,
-    )
-  }
-}
-
-proof fn one_more_adds_up(first: F64, second: F64, both: F64, more: F64, count: Int) {
-  require 4e-10 <= first <= 1e19, 0.0 <= second <= 1e19, 4e-10 <= both <= 1e19, 4e-10 <= more <= 3e9
-  require count < max_proved_pictures and add_up(first, second, both, count)
-  claim add_up(first, second + more, both + more, count + 1)
-}
-
-proof fn ratios_grow(pictures: [Picture], start: Int, end: Int, later: Int) {
-  require 0 <= start < end <= later <= pictures.size, later - start <= max_pixels
-  claim ratios_between(pictures, start, end) <= ratios_between(pictures, start, later)
-  decreases later
-
-  ratios_are_in_range(pictures, start, end)
-  if later > end {
-    ratios_grow(pictures, start, end, later - 1)
-    ratios_are_in_range(pictures, start, later - 1)
-    ratio_is_in_range(pictures[later - 1])
-  }
-}
-
-// The prover only follows the rounding of floats whose range it knows.
-proof fn ratio_is_in_range(picture: Picture) { claim 4e-10 <= ratio(picture) <= 3e9 }
-
-pub proof fn ratios_are_in_range(pictures: [Picture], start: Int, end: Int) {
-  require 0 <= start < end <= pictures.size, end - start <= max_pixels
-  claim 4e-10 <= ratios_between(pictures, start, end) <= F64(end - start) * 4e9
-  claim ratios_between(pictures, start, end) <= 1e19
-  decreases end
-
-  ratio_is_in_range(pictures[end - 1])
-  spec before = ratios_between(pictures, start, end - 1)
-  if end - 1 > start {
-    ratios_are_in_range(pictures, start, end - 1)
-    one_more_is_in_range(before, ratio(pictures[end - 1]), end - 1 - start)
-  } else {
-    prove identical(before, 0.0)
-  }
-}
-
-proof fn one_more_is_in_range(sum: F64, more: F64, count: Int) {
-  require 1 <= count <= max_pixels, 4e-10 <= more <= 3e9, 4e-10 <= sum <= F64(count) * 4e9
-  claim 4e-10 <= sum + more <= F64(count + 1) * 4e9
-  claim sum + more <= 1e19
 }

@@ -1,4 +1,4 @@
-// Why `match_last_row` changes nothing but a short last row. Only the prover uses these.
+// Why `match_last_row` changes nothing but a short last row.
 
 import ../justified { Layout, Options, Picture, Rectangle, layout }
 import ../row { full_row, last_row }

@@ -1,12 +1,12 @@
-// What the choice of breaks means for the heights that a viewer sees.
+// Why breaks that stray little leave every row near its target.
 
 import ../justified { Layout, Options, Picture, layout }
 import ../rules/rows { are_rows, has_featured, reach, row_ends, target }
 import ../rules/straying {
   are_rivals, grains, ratios_between, room_for, row_cost, straying, total_cost,
 }
-import ./early_stop { ratios_are_in_range }
 import ./formula { straying_is_as_documented }
+import ./ratios { ratios_are_in_range }
 
 // If the gallery has good breaks at all, which stray by 0.005 in total, then no row before the last
 // is more than a tenth from its target. For a featured picture's row, that's the featured height.
