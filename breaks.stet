@@ -4,7 +4,7 @@ part proofs/breaks
 
 must not panic
 
-import ./cost { Total, cost_of }
+import ./cost { Total, cost_of, tie_margin }
 import ./justified { GroupTooWide, Options, Picture }
 import ./proofs/early_stop {
   has_cut, is_cut, is_nearly_a_row, longer_rows_have_the_cut, parts_cost_less,
@@ -14,11 +14,8 @@ import ./rules/rows {
 }
 import ./rules/straying {
   are_rivals, is_crammed, max_proved_pictures, ratio, ratios_between, room_for, row_cost,
-  stray_least, total_cost, width_at_target,
+  stray_least, tie_allowance, total_cost, width_at_target,
 }
-
-// Totals this close are a tie, so that the noise in a float's last bits doesn't choose the breaks.
-const tie_margin = 100_000_000  // That's a billionth, in grains.
 
 // The best way to lay out the pictures from some start onward: where its first row ends, and how
 // far all of its rows stray.
@@ -128,8 +125,12 @@ fn best_plan(
   proved require pictures.size == ratios.size == plans.size
   proved require every i, picture in pictures { identical(ratios[i], ratio(picture)) }
   proved require start < pictures.size and can_break(pictures, start)
+
+  // Each row carries at most 1 and has at least one picture, so a plan carries no more than it has
+  // pictures. That's why `carried` can't outgrow a Size.
   proved require every i, plan in plans { plan.cost.carried <= plans.size - i }
   claim if result is some(plan) { plan.cost.carried <= plans.size - start }
+
   claim if result is none { is_unfit_group(pictures, options, start) }
   claim if result is some(plan) { is_best(pictures, options, plans, start, plan) }
 

@@ -7,10 +7,17 @@ import ./rules/straying { grains, straying }
 
 // What each row loses to rounding adds up too, and over millions of rows it has to stay under a
 // tie's margin. So a grain is no coarser than a float's own error in an ordinary row.
-const grains_in_one = 100_000_000_000_000_000
+const grains_in_one = 10.pow(17)
+
+const trillionths_in_one = 10.pow(12)
+const grains_in_trillionth = grains_in_one / trillionths_in_one
+
+// Totals within a billionth are a tie, so that the noise in a float's last bits doesn't choose the
+// breaks.
+pub const tie_margin = grains_in_one / 10.pow(9)
 
 // No row strays by 10^19.
-const row_limit: i128 = 10_000_000_000_000_000_000 * grains_in_one
+const row_limit: i128 = 10 * i128(10.pow(18)) * grains_in_one
 
 type RowCost = i128 where 0 <= it < row_limit
 
@@ -20,7 +27,7 @@ pub data Total { carried: Size = 0, rest: RowCost = 0 }
 pub spec fn Total.value(self) -> Int { @carried * row_limit + @rest }
 
 pub fn Total.plus(self, cost: RowCost) -> Total {
-  proved require @carried < 1 << 56
+  proved require @carried < 1 << 56  // One more has to fit in a Size.
   claim result.value() == @value() + cost and result.carried <= @carried + 1
 
   rest = @rest + cost
@@ -43,16 +50,19 @@ pub fn cost_of(width: F64, room: F64) -> RowCost {
   claim result == grains(straying(width, room))
 
   amount = (width - room) * (width - room) / (width * room)
-  if (amount * 1e17).to_int(0) is some(cost) { return cost }
 
-  // That many grains don't fit in an Int, so this goes by trillionths, or else by ones. Another
-  // choice of units would round differently, and move the breaks in some extreme galleries.
-  trillionths = amount * 1e12
-  if trillionths.to_int(0) is none {
-    in_grains(amount, grains_in_one)
-  } else {
-    in_grains(trillionths, 100_000)
-  }
+  // This goes by the finest of three units in which the amount fits in an Int. Another choice of
+  // units would round differently, and move the breaks in some extreme galleries.
+
+  // Up to about 92, that's grains.
+  if (amount * F64(grains_in_one)).to_int(0) is some(cost) { return cost }
+
+  // From there to about 9.2 million, it's trillionths.
+  trillionths = amount * F64(trillionths_in_one)
+  if trillionths.to_int(0) is not none { return in_grains(trillionths, grains_in_trillionth) }
+
+  // Past that, it's ones.
+  in_grains(amount, grains_in_one)
 }
 
 // Converts from a unit of this many grains, scaling the whole part separately.

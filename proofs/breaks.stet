@@ -16,7 +16,7 @@ proof fn following_plans_strays_least(
     prove every others: List<Int> {
       if are_rivals(pictures, options, others) and reach(others) == pictures.size {
         total_cost(pictures, options, ends)
-          <= total_cost(pictures, options, others) + 100_000_000 * others.size
+          <= total_cost(pictures, options, others) + tie_allowance * others.size
       }
     } by {
       no_rows_beat_the_plan(pictures, options, plans, others)

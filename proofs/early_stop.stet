@@ -3,8 +3,8 @@
 import ../justified { Options, Picture }
 import ../rules/rows { can_break, has_featured, is_row, target }
 import ../rules/straying {
-  fullness, grains, is_crammed, max_proved_pictures, ratios_between, room_for, row_cost, straying,
-  width_at_target,
+  fullness, grains, grains_in_one, grains_in_trillionth, is_crammed, max_proved_pictures,
+  ratios_between, room_for, row_cost, straying, tie_allowance, trillionths_in_one, width_at_target,
 }
 import ./formula { straying_is_as_documented }
 import ./ratios { add_up, ratios_add_up, ratios_are_in_range, ratios_grow }
@@ -59,7 +59,7 @@ pub proof fn parts_cost_less(
   claim is_row(pictures, options, cut, end) and not is_crammed(pictures, options, cut, end)
   claim row_cost(pictures, options, start, cut)
       + row_cost(pictures, options, cut, end)
-      + 100_000_000
+      + tie_allowance
     <= row_cost(pictures, options, start, end)
 
   spec left = fullness(pictures, options, start, cut)
@@ -74,15 +74,25 @@ pub proof fn parts_cost_less(
   parts_stray_less(left, right, whole)
 }
 
-const grains_per_trillionth = 100_000
+// Rounding takes a row's cost at most 10^-7 from its rough cost.
+const rounding_error = grains_in_one / 10.pow(7)
 
-// x + 1/x - 2 in trillionths, for a row whose fullness is x.
-spec fn rough_cost(x: F64) -> Int { ((x + 1.0 / x - 2.0) * 1e12).to_int_clamped() }
+// A cut saves at least 10^-6, which covers a tie and the rounding of the whole row and both parts.
+const least_saving = grains_in_one / 10.pow(6)
+
+// x + 1/x - 2, for a row whose fullness is x.
+spec fn rough_cost(x: F64) -> Int { coarse_grains(x + 1.0 / x - 2.0) }
+
+// An amount in grains, to a whole trillionth. That takes just one unit for any row that isn't
+// crammed, where `grains` takes two.
+spec fn coarse_grains(amount: F64) -> Int {
+  (amount * F64(trillionths_in_one)).to_int_clamped() * grains_in_trillionth
+}
 
 // This is the heart of it. It would be false for parts under three quarters full.
 proof fn parts_stray_less(left: F64, right: F64, whole: F64) {
   require 0.79 <= left <= 1e6, 0.79 <= right <= 1e6, left + right - 0.04 <= whole <= 1e6
-  claim rough_cost(left) + rough_cost(right) + 1_000_000 <= rough_cost(whole)
+  claim rough_cost(left) + rough_cost(right) + least_saving <= rough_cost(whole)
 
   prove (left + 1.0 / left - 2.0) + (right + 1.0 / right - 2.0) + 0.01 <= whole + 1.0 / whole - 2.0
 }
@@ -92,9 +102,9 @@ proof fn cost_by_fullness(pictures: [Picture], options: Options, start: Int, end
 
   require 0 <= start < end <= pictures.size <= max_proved_pictures, 0.79 <= x <= 1e6
 
-  claim row_cost(pictures, options, start, end) / grains_per_trillionth <= rough_cost(x) + 100_000
+  claim row_cost(pictures, options, start, end) <= rough_cost(x) + rounding_error
   claim if x >= 1.5 {
-    row_cost(pictures, options, start, end) / grains_per_trillionth >= rough_cost(x) - 100_000
+    row_cost(pictures, options, start, end) >= rough_cost(x) - rounding_error
   }
 
   spec width = width_at_target(pictures, options, start, end)
@@ -105,21 +115,21 @@ proof fn cost_by_fullness(pictures: [Picture], options: Options, start: Int, end
 proof fn cost_is_rough(width: F64, room: F64) {
   require 1e-10 <= width <= 1e29, 1.0 <= room <= 3e9, 0.79 <= width / room <= 1e6
 
-  spec trillionths = grains(straying(width, room)) / grains_per_trillionth
-  claim -100_000 <= trillionths - rough_cost(width / room) <= 100_000
-  claim rough_cost(width / room) >= -100_000
+  spec cost = grains(straying(width, room))
+  claim -rounding_error <= cost - rough_cost(width / room) <= rounding_error
+  claim rough_cost(width / room) >= -rounding_error
   claim if width / room >= 1.5 { width > room }
 
   spec x = width / room
   straying_is_as_documented(width, room)
   prove (straying(width, room) - (x + 1.0 / x - 2.0)).abs() <= 2e-8
   prove 0.0 <= straying(width, room) <= 2e6
-  grains_are_near_trillionths(straying(width, room))
+  coarse_grains_are_near(straying(width, room))
 }
 
-proof fn grains_are_near_trillionths(amount: F64) {
+proof fn coarse_grains_are_near(amount: F64) {
   require 0.0 <= amount <= 2e6
-  claim -1 <= grains(amount) / grains_per_trillionth - (amount * 1e12).to_int_clamped() <= 1
+  claim -grains_in_trillionth <= grains(amount) - coarse_grains(amount) < 2 * grains_in_trillionth
 }
 
 // The whole row has no lower a target and no more room than either part, so it's at least as full

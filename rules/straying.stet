@@ -7,8 +7,17 @@ import ./rows { are_rows, can_break, has_featured, reach, target }
 // galleries up to this size, and leaves out rows that are crammed.
 pub const max_proved_pictures = 10_000_000
 
-// Straying is counted in grains of 10^-17.
-const grains_in_one = 100_000_000_000_000_000
+// Straying is counted in grains. cost.stet has its own copy of these numbers, so that one slip
+// can't change both the code and the rule.
+pub const grains_in_one = 10.pow(17)
+pub const trillionths_in_one = 10.pow(12)
+pub const grains_in_trillionth = grains_in_one / trillionths_in_one
+
+// A tie may be settled either way, so each row is allowed a billionth more than the least.
+pub const tie_allowance = grains_in_one / 10.pow(9)
+
+// No row strays by more than 10^19.
+const max_row_cost: i128 = 10 * i128(10.pow(18)) * grains_in_one
 
 // Whether no other breaks stray less than these, by more than a billionth for each of their rows.
 pub spec fn stray_least(pictures: [Picture], options: Options, ends: [Int]) -> Bool {
@@ -17,7 +26,7 @@ pub spec fn stray_least(pictures: [Picture], options: Options, ends: [Int]) -> B
   pictures.size > max_proved_pictures or every others: List<Int> {
     if are_rivals(pictures, options, others) and reach(others) == pictures.size {
       total_cost(pictures, options, ends)
-        <= total_cost(pictures, options, others) + 100_000_000 * others.size
+        <= total_cost(pictures, options, others) + tie_allowance * others.size
     }
   }
 }
@@ -30,7 +39,7 @@ pub spec fn are_rivals(pictures: [Picture], options: Options, ends: [Int]) -> Bo
 
 // How far the rows that end at these positions stray, in grains.
 pub spec fn total_cost(pictures: [Picture], options: Options, ends: [Int]) -> Int {
-  claim 0 <= result <= ends.size * 10_000_000_000_000_000_000 * grains_in_one
+  claim 0 <= result <= ends.size * max_row_cost
 
   end = ends.last() else return 0
   earlier = ends[..ends.size - 1]
@@ -65,23 +74,32 @@ pub spec fn straying(width: F64, room: F64) -> F64 {
   (width - room) * (width - room) / (width * room)
 }
 
-// Rounds an amount down to whole grains.
+// Rounds an amount down to whole grains, by way of the finest unit in which it fits in an Int.
 pub spec fn grains(amount: F64) -> Int {
-  if (amount * 1e17).to_int(0) is some(all) { return all }
-  if (amount * 1e12).to_int(0) is some(trillionths) {
-    rest = amount * 1e12 - F64(trillionths)
-    return trillionths * 100_000 + (rest * 1e5).to_int_clamped(0, 100_000)
+  // Up to about 92, that's grains.
+  if (amount * F64(grains_in_one)).to_int(0) is some(all) { return all }
+
+  // From there to about 9.2 million, it's trillionths.
+  trillionths = amount * F64(trillionths_in_one)
+  if trillionths.to_int(0) is some(whole) {
+    return whole * grains_in_trillionth + part_of(grains_in_trillionth, trillionths - F64(whole))
   }
 
-  whole = amount.to_int_clamped(0)
-  whole * grains_in_one + ((amount - F64(whole)) * 1e17).to_int_clamped(0, grains_in_one)
+  // Past that, it's ones.
+  ones = amount.to_int_clamped(0)
+  ones * grains_in_one + part_of(grains_in_one, amount - F64(ones))
 }
+
+type Unit = Int where 1 <= it <= grains_in_one
+
+// How many whole grains there are in this fraction of a unit.
+spec fn part_of(unit: Unit, fraction: F64) -> Int { (fraction * F64(unit)).to_int_clamped(0, unit) }
 
 // How far a row strays, in grains. A last row that doesn't have to shrink doesn't stray.
 pub spec fn row_cost(pictures: [Picture], options: Options, start: Int, end: Int) -> Int {
   opaque
 
-  claim 0 <= result <= 10_000_000_000_000_000_000 * grains_in_one
+  claim 0 <= result <= max_row_cost
 
   width = width_at_target(pictures, options, start, end)
   room = room_for(end - start, options)
