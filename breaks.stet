@@ -10,7 +10,7 @@ import ./proofs/early_stop {
   has_cut, is_cut, is_nearly_a_row, longer_rows_have_the_cut, parts_cost_less,
 }
 import ./rules/rows {
-  are_rows, can_break, groups_fit_from, has_featured, is_row, is_unfit_group, reach,
+  are_rows, can_break, groups_fit_from, has_featured, is_row, is_unfit_group, reach, room_left,
 }
 import ./rules/straying {
   are_rivals, is_crammed, max_proved_pictures, ratio, ratios_between, room_for, row_cost,
@@ -152,7 +152,7 @@ fn best_plan(
   var row_end: Size = 0, least = Total {}
   var ratio_sum = 0.0, is_featured = false, room: Int = options.width + options.gap
   for at in start..pictures.size {
-    invariant room == options.width - (at - start - 1) * options.gap and room >= at - start
+    invariant room == room_left(at - start, options) and room >= at - start
     invariant if row_end == 0 {
       cut == 0 and every i in start + 1..at + 1 { not can_break(pictures, i) }
     } else {

@@ -10,7 +10,7 @@ import ./rules/ending { columns_line_up, ends_rightly, is_not_blown_up }
 import ./rules/placement {
   are_inside, are_moved_down, form_justified_rows, keep_groups, keep_their_shapes, never_overlap,
 }
-import ./rules/rows { groups_fit_from, is_unfit_group, row_count, row_ends }
+import ./rules/rows { groups_fit_from, is_unfit_group, last_row_start, row_count, row_ends }
 import ./rules/straying { stray_least }
 
 // How many rows at the bottom of a growing gallery may still move.

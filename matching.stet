@@ -8,7 +8,7 @@ import ./justified { Options, Picture, Pixels, Rectangle }
 import ./row { Row, is_short, last_row }
 import ./rules/ending { are_alike, fill_the_room, height_to_match }
 import ./rules/placement { form_justified_rows, is_beside, keep_their_shapes, keeps_proportions }
-import ./rules/rows { target }
+import ./rules/rows { last_row_start, room_left, target }
 import ./widths { Height }
 
 // Scales the last row, given the rectangles of all the pictures before it.
@@ -19,7 +19,7 @@ pub fn scale_last_row(
   room: Pixels,
 ) -> Row {
   proved require 1 <= pictures.size - placed.size <= room
-  proved require room == options.width - (pictures.size - placed.size - 1) * options.gap
+  proved require room == room_left(pictures.size - placed.size, options)
   proved require keep_their_shapes(pictures, placed) and form_justified_rows(placed, options)
   proved require every place in placed { place.x + place.width <= options.width }
 
@@ -36,7 +36,7 @@ pub fn scale_last_row(
   // A row that repeats the start of the one that it matches has that row's columns.
   claim if result.widths.sum() < room
       and matched is not none
-      and placed.find_last_where(place => place.x == 0) is some(start)
+      and last_row_start(placed) is some(start)
       and row.size < placed.size - start
       and are_alike(pictures[start..placed.size], row) {
     every i in 0..row.size {

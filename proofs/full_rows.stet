@@ -2,7 +2,7 @@
 
 import ../justified { Layout, Options, Picture, Rectangle, layout }
 import ../row { full_row, last_row }
-import ../rules/rows { fits, has_featured, row_ends, target }
+import ../rules/rows { fits, has_featured, last_row_start, room_left, row_ends, target }
 
 // The two layouts have the same breaks, and can only differ in a last row that's short.
 pub proof fn matching_only_changes_a_short_last_row(
@@ -20,12 +20,12 @@ pub proof fn matching_only_changes_a_short_last_row(
   claim row_ends(on.rectangles) == ends
   claim on.is_last_row_short == off.is_last_row_short
   claim if not off.is_last_row_short { on == off }
-  claim if off.rectangles.find_last_where(each => each.x == 0) is some(last_start) {
+  claim if last_row_start(off.rectangles) is some(last_start) {
     on.rectangles[..last_start] == off.rectangles[..last_start]
   }
 
-  if off.rectangles.find_last_where(each => each.x == 0) is some(last_start) {
-    prove on.rectangles.find_last_where(each => each.x == 0) == last_start
+  if last_row_start(off.rectangles) is some(last_start) {
+    prove last_row_start(on.rectangles) == last_start
     full_rows_are_the_same(
       pictures,
       options,
@@ -44,7 +44,7 @@ pub spec fn full_rows_are_plain(
 ) -> Bool {
   decreases rectangles.size
 
-  start = rectangles.find_last_where(each => each.x == 0) else return rectangles.size == 0
+  start = last_row_start(rectangles) else return rectangles.size == 0
   full_rows_are_plain(pictures, options, rectangles[..start])
     and is_plain_if_full(pictures, options, rectangles[..start], rectangles[start..])
 }
@@ -58,7 +58,7 @@ spec fn is_plain_if_full(
   end = above.size + row.size
   if row.size == 0 or end > pictures.size or not fits(row.size, options) { return false }
 
-  room = options.width - (row.size - 1) * options.gap
+  room = room_left(row.size, options)
   scaled = if end < pictures.size {
     full_row(pictures[above.size..end], room)
   } else {
@@ -85,8 +85,8 @@ proof fn full_rows_are_the_same(
   claim off == on
   decreases off.size
 
-  if off.find_last_where(each => each.x == 0) is some(start) {
-    if on.find_last_where(each => each.x == 0) is some(other) {
+  if last_row_start(off) is some(start) {
+    if last_row_start(on) is some(other) {
       full_rows_are_the_same(pictures, options, off[..start], on[..other])
     }
   }

@@ -124,8 +124,8 @@ proof fn settling_keeps_the_last_row(
   claim is_not_blown_up(pictures, before.options, rectangles, count)
   claim columns_line_up(pictures, before.options, rectangles, count)
 
-  if rectangles.find_last_where(each => each.x == 0) is some(last) {
-    if rectangles[..last].find_last_where(each => each.x == 0) is some(above) {
+  if last_row_start(rectangles) is some(last) {
+    if last_row_start(rectangles[..last]) is some(above) {
       prove if above >= count { row_count(rectangles[count..]) >= 2 }
     }
   }

@@ -2,7 +2,7 @@
 
 import ../justified { Rectangle }
 import ../rules/placement { are_moved_down }
-import ../rules/rows { row_ends }
+import ../rules/rows { last_row_start, row_ends }
 
 pub proof fn one_more_row(above: [Rectangle], row: [Rectangle]) {
   require row.size > 0 and row[0].x == 0 and every i in 1..row.size { row[i].x > 0 }
@@ -14,7 +14,7 @@ pub proof fn moving_keeps_the_rows(rectangles: [Rectangle], distance: Int, moved
   claim row_ends(moved) == row_ends(rectangles)
   decreases rectangles.size
 
-  if rectangles.find_last_where(rectangle => rectangle.x == 0) is some(start) {
+  if last_row_start(rectangles) is some(start) {
     moving_keeps_the_rows(rectangles[..start], distance, moved[..start])
   }
 }

@@ -1,7 +1,7 @@
 // The rules for a layout's last row: when it's short, how tall it is, and where its columns are.
 
 import ../justified { Layout, Options, Picture, Rectangle }
-import ./rows { has_featured, target }
+import ./rows { has_featured, last_row_start, room_left, target }
 
 // Whether the layout tells the truth about its height and its last row, when this many of its
 // pictures have settled.
@@ -28,12 +28,12 @@ pub spec fn is_not_blown_up(
   settled: Int,
 ) -> Bool {
   last = rectangles.last() else return true
-  start = rectangles.find_last_where(each => each.x == 0) else return false
+  start = last_row_start(rectangles) else return false
   if start >= pictures.size { return false }
 
   row = pictures[start..]
   height = target(options, row.any(picture => picture.is_featured))
-  if fill_the_room(row, height, options.width - (row.size - 1) * options.gap) {
+  if fill_the_room(row, height, room_left(row.size, options)) {
     last.height <= height and last.x + last.width == options.width
   } else {
     last.height == (height_to_match(pictures, options, rectangles[..start], settled) else height)
@@ -48,7 +48,7 @@ pub spec fn height_to_match(
   above: [Rectangle],
   settled: Int,
 ) -> Int? {
-  start = try above.find_last_where(each => each.x == 0)
+  start = try last_row_start(above)
   if not options.match_last_row or start < settled or above.size > pictures.size { return none }
   if has_featured(pictures, start, pictures.size) { return none }
 
@@ -56,7 +56,7 @@ pub spec fn height_to_match(
   if 5 * height < 4 * options.row_height or 4 * height > 5 * options.row_height { return none }
 
   row = pictures[above.size..]
-  if fill_the_room(row, height, options.width - (row.size - 1) * options.gap) { return none }
+  if fill_the_room(row, height, room_left(row.size, options)) { return none }
   height
 }
 
@@ -69,8 +69,8 @@ pub spec fn columns_line_up(
   settled: Int,
 ) -> Bool {
   last = rectangles.last() else return true
-  start = rectangles.find_last_where(each => each.x == 0) else return false
-  above = rectangles[..start].find_last_where(each => each.x == 0) else return true
+  start = last_row_start(rectangles) else return false
+  above = last_row_start(rectangles[..start]) else return true
   count = rectangles.size - start
   if last.x + last.width == options.width or count >= start - above { return true }
   if height_to_match(pictures, options, rectangles[..start], settled) is none { return true }

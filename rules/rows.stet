@@ -7,10 +7,13 @@ pub spec fn can_break(pictures: [Picture], at: Int) -> Bool {
   at <= 0 or at >= pictures.size or not pictures[at - 1].keep_with_next
 }
 
-// Whether a row has space for this many pictures, at a pixel each.
-pub spec fn fits(count: Int, options: Options) -> Bool {
-  count + (count - 1) * options.gap <= options.width
+// The container's width, less the gaps between this many pictures.
+pub spec fn room_left(count: Int, options: Options) -> Int {
+  options.width - (count - 1) * options.gap
 }
+
+// Whether a row has space for this many pictures, at a pixel each.
+pub spec fn fits(count: Int, options: Options) -> Bool { count <= room_left(count, options) }
 
 // Whether these pictures may be a row, given that one may begin at the start.
 pub spec fn is_row(pictures: [Picture], options: Options, start: Int, end: Int) -> Bool {
@@ -52,11 +55,16 @@ pub spec fn target(options: Options, is_featured: Bool) -> Int {
   options.row_height + (options.row_height + 1) / 2
 }
 
-// Reads the rows' ends off a layout, where a row begins wherever x is 0.
+// Where the last of these rows begins. A row begins wherever x is 0.
+pub spec fn last_row_start(rectangles: [Rectangle]) -> Int? {
+  rectangles.find_last_where(each => each.x == 0)
+}
+
+// Reads the rows' ends off a layout.
 pub spec fn row_ends(rectangles: [Rectangle]) -> [Int] {
   decreases rectangles.size
 
-  start = rectangles.find_last_where(rectangle => rectangle.x == 0) else return []
+  start = last_row_start(rectangles) else return []
   row_ends(rectangles[..start]) + [rectangles.size]
 }
 

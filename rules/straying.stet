@@ -1,7 +1,7 @@
 // The rule for the choice of breaks: how far they stray, and that no others stray less.
 
 import ../justified { Options, Picture }
-import ./rows { are_rows, can_break, has_featured, reach, target }
+import ./rows { are_rows, can_break, has_featured, reach, room_left, target }
 
 // The proof that the search may stop early needs the floats' rounding to stay small. So it's for
 // galleries up to this size, and leaves out rows that are crammed.
@@ -64,9 +64,9 @@ pub spec fn width_at_target(pictures: [Picture], options: Options, start: Int, e
   ratios_between(pictures, start, end) * F64(target(options, has_featured(pictures, start, end)))
 }
 
-// The container's width less the gaps. The limits only matter to a row that doesn't fit.
+// A row's room, as a float. The limits only matter to a row that doesn't fit.
 pub spec fn room_for(count: Int, options: Options) -> F64 {
-  F64(max(1, min(options.width - (count - 1) * options.gap, options.width)))
+  F64(max(1, min(room_left(count, options), options.width)))
 }
 
 // How far a row strays if it's scaled from this width to fill the room.
