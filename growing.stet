@@ -6,7 +6,7 @@ must not panic
 
 import ./justified { GroupTooWide, Layout, Options, Picture, Rectangle, TooTall, layout }
 import ./proofs/reading_rows { moving_keeps_the_rows }
-import ./rules/ending { columns_line_up, ends_rightly, is_not_blown_up }
+import ./rules/ending { ends_rightly, last_row_is_right }
 import ./rules/placement {
   are_inside, are_moved_down, form_justified_rows, keep_groups, keep_their_shapes, never_overlap,
 }

@@ -10,7 +10,7 @@ import ./matching
 import ./proofs/full_rows { full_rows_are_plain }
 import ./proofs/reading_rows { one_more_row }
 import ./row
-import ./rules/ending { columns_line_up, ends_rightly, is_not_blown_up }
+import ./rules/ending { ends_rightly, last_row_is_right }
 import ./rules/placement {
   are_inside, form_justified_rows, height_bound, keep_groups, keep_their_shapes, never_overlap,
 }
@@ -148,8 +148,7 @@ pub fn layout(pictures: [Picture], options: Options) -> Layout fails GroupTooWid
     }
 
     invariant if rectangles.size == pictures.size {
-      is_not_blown_up(pictures, options, rectangles, settled: 0)
-        and columns_line_up(pictures, options, rectangles, settled: 0)
+      last_row_is_right(pictures, options, rectangles, settled: 0)
     }
 
     start = rectangles.size

@@ -6,9 +6,9 @@ must not panic
 
 import ./justified { Options, Picture, Pixels, Rectangle }
 import ./row { Row, is_short, last_row }
-import ./rules/ending { are_alike, fill_the_room, height_to_match }
+import ./rules/ending { are_alike, fill_the_room, last_target, start_to_match }
 import ./rules/placement { form_justified_rows, is_beside, keep_their_shapes, keeps_proportions }
-import ./rules/rows { last_row_start, room_left, target }
+import ./rules/rows { room_left }
 import ./widths { Height }
 
 // Scales the last row, given the rectangles of all the pictures before it.
@@ -24,19 +24,18 @@ pub fn scale_last_row(
   proved require every place in placed { place.x + place.width <= options.width }
 
   spec row = pictures[placed.size..]
-  spec aim = target(options, row.any(picture => picture.is_featured))
-  spec matched = height_to_match(pictures, options, placed, settled: 0)
+  spec aim = last_target(pictures, options, placed.size)
+  spec matched = start_to_match(pictures, options, placed, settled: 0)
   claim result.shows(row)
   claim if fill_the_room(row, aim, room) {
     result == last_row(row, room, aim) and result.widths.sum() == room and result.height <= aim
   } else {
-    result.widths.sum() < room and result.height == (matched else aim)
+    result.widths.sum() < room
+      and result.height == if matched is none { aim } else { placed[placed.size - 1].height }
   }
 
   // A row that repeats the start of the one that it matches has that row's columns.
-  claim if result.widths.sum() < room
-      and matched is not none
-      and last_row_start(placed) is some(start)
+  claim if matched is some(start)
       and row.size < placed.size - start
       and are_alike(pictures[start..placed.size], row) {
     every i in 0..row.size {

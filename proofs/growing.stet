@@ -105,8 +105,7 @@ proof fn stacking_keeps_the_rows(
   claim keep_groups(pictures, above + placed)
   claim never_overlap(above + placed)
   claim are_inside(above + placed, options.width, top + own.height)
-  claim is_not_blown_up(pictures, options, above + placed, above.size)
-  claim columns_line_up(pictures, options, above + placed, above.size)
+  claim last_row_is_right(pictures, options, above + placed, above.size)
 }
 
 // A row that the last one has matched is never among those that then settle.
@@ -119,14 +118,12 @@ proof fn settling_keeps_the_last_row(
   require before.settled_count <= count <= rectangles.size
   require row_count(rectangles[count..])
     == min(before.open_rows, row_count(rectangles[before.settled_count..]))
-  require is_not_blown_up(pictures, before.batch_options(), rectangles, before.settled_count)
-  require columns_line_up(pictures, before.batch_options(), rectangles, before.settled_count)
-  claim is_not_blown_up(pictures, before.options, rectangles, count)
-  claim columns_line_up(pictures, before.options, rectangles, count)
+  require last_row_is_right(pictures, before.batch_options(), rectangles, before.settled_count)
+  claim last_row_is_right(pictures, before.options, rectangles, count)
 
-  if last_row_start(rectangles) is some(last) {
-    if last_row_start(rectangles[..last]) is some(above) {
-      prove if above >= count { row_count(rectangles[count..]) >= 2 }
+  if last_row_start(rectangles) is some(last_start) {
+    if last_row_start(rectangles[..last_start]) is some(above_start) {
+      prove if above_start >= count { row_count(rectangles[count..]) >= 2 }
     }
   }
 }

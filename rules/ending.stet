@@ -3,8 +3,8 @@
 import ../justified { Layout, Options, Picture, Rectangle }
 import ./rows { has_featured, last_row_start, room_left, target }
 
-// Whether the layout tells the truth about its height and its last row, when this many of its
-// pictures have settled.
+// Whether the layout tells the truth about its height and about its last row being short, and that
+// row has the right width, height and columns, when this many of its pictures have settled.
 pub spec fn ends_rightly(
   pictures: [Picture],
   options: Options,
@@ -13,71 +13,100 @@ pub spec fn ends_rightly(
 ) -> Bool {
   last = layout.rectangles.last() else return layout.height == 0 and not layout.is_last_row_short
   layout.height == last.y + last.height
-    and layout.is_last_row_short == (last.x + last.width < options.width)
-    and is_not_blown_up(pictures, options, layout.rectangles, settled)
-    and columns_line_up(pictures, options, layout.rectangles, settled)
+    and layout.is_last_row_short == stops_short(last, options)
+    and last_row_is_right(pictures, options, layout.rectangles, settled)
 }
 
-// Whether the last row is full just if its pictures are wide enough at its target height. If so it
-// may have been shrunk, and otherwise it's at the target, or as tall as a row above that it
-// matches.
-pub spec fn is_not_blown_up(
+// Whether the last row is full just if its pictures are wide enough, and is either matched to the
+// row above or else not blown up.
+pub spec fn last_row_is_right(
   pictures: [Picture],
   options: Options,
   rectangles: [Rectangle],
   settled: Int,
 ) -> Bool {
   last = rectangles.last() else return true
-  start = last_row_start(rectangles) else return false
-  if start >= pictures.size { return false }
+  last_start = last_row_start(rectangles) else return false
+  if last_start >= pictures.size { return false }
 
-  row = pictures[start..]
-  height = target(options, row.any(picture => picture.is_featured))
-  if fill_the_room(row, height, room_left(row.size, options)) {
-    last.height <= height and last.x + last.width == options.width
+  aim = last_target(pictures, options, last_start)
+  if not is_full_if_wide_enough(pictures[last_start..], options, aim, last) { return false }
+
+  if start_to_match(pictures, options, rectangles[..last_start], settled) is some(above_start) {
+    last.height == rectangles[last_start - 1].height
+      and columns_line_up(pictures, rectangles, above_start, last_start)
   } else {
-    last.height == (height_to_match(pictures, options, rectangles[..start], settled) else height)
-      and last.x + last.width < options.width
+    is_not_blown_up(options, aim, last)
   }
 }
 
-// The height of the last of these rows, if a short row of the remaining pictures should match it.
-pub spec fn height_to_match(
-  pictures: [Picture],
-  options: Options,
-  above: [Rectangle],
-  settled: Int,
-) -> Int? {
-  start = try last_row_start(above)
-  if not options.match_last_row or start < settled or above.size > pictures.size { return none }
-  if has_featured(pictures, start, pictures.size) { return none }
-
-  height = above[above.size - 1].height
-  if 5 * height < 4 * options.row_height or 4 * height > 5 * options.row_height { return none }
-
-  row = pictures[above.size..]
-  if fill_the_room(row, height, room_left(row.size, options)) { return none }
-  height
+// Whether the row that ends with this rectangle stops before the container's right edge.
+spec fn stops_short(last: Rectangle, options: Options) -> Bool {
+  last.x + last.width < options.width
 }
 
-// Whether the last row stands exactly under the row above, if it's matched to that row, has fewer
-// pictures, and repeats the proportions that it begins with.
-pub spec fn columns_line_up(
+// The height that the last row aims at.
+pub spec fn last_target(pictures: [Picture], options: Options, last_start: Int) -> Int {
+  target(options, has_featured(pictures, last_start, pictures.size))
+}
+
+// Whether the row ends at the edge if its pictures fill it at its aim, and is short if they don't.
+spec fn is_full_if_wide_enough(
+  row: [Picture],
+  options: Options,
+  aim: Int,
+  last: Rectangle,
+) -> Bool {
+  if fill_a_row(row, aim, options) {
+    last.x + last.width == options.width
+  } else {
+    stops_short(last, options)
+  }
+}
+
+// Whether a short row is exactly at the height that it aims at, and a full one is no taller.
+spec fn is_not_blown_up(options: Options, aim: Int, last: Rectangle) -> Bool {
+  if stops_short(last, options) { last.height == aim } else { last.height <= aim }
+}
+
+// Where the row above begins, if the last row should match it. `earlier` has the rectangles before
+// the last row.
+pub spec fn start_to_match(
   pictures: [Picture],
   options: Options,
-  rectangles: [Rectangle],
+  earlier: [Rectangle],
   settled: Int,
-) -> Bool {
-  last = rectangles.last() else return true
-  start = last_row_start(rectangles) else return false
-  above = last_row_start(rectangles[..start]) else return true
-  count = rectangles.size - start
-  if last.x + last.width == options.width or count >= start - above { return true }
-  if height_to_match(pictures, options, rectangles[..start], settled) is none { return true }
+) -> Int? {
+  above_start = try last_row_start(earlier)
+  if earlier.size > pictures.size { return none }
 
-  not are_alike(pictures[above..start], pictures[start..]) or every i in 0..count {
-    rectangles[start + i].x == rectangles[above + i].x
-      and rectangles[start + i].width == rectangles[above + i].width
+  row = pictures[earlier.size..]
+  height = earlier[earlier.size - 1].height
+  should_match = options.match_last_row
+    and above_start >= settled
+    and not has_featured(pictures, above_start, pictures.size)
+    and 5 * height >= 4 * options.row_height
+    and 4 * height <= 5 * options.row_height
+    and not fill_a_row(row, options.row_height, options)
+    and not fill_a_row(row, height, options)
+
+  if should_match { above_start } else { none }
+}
+
+// Whether the last row stands exactly under the row above, if it repeats the start of that row.
+spec fn columns_line_up(
+  pictures: [Picture],
+  rectangles: [Rectangle],
+  above_start: Int,
+  last_start: Int,
+) -> Bool {
+  count = rectangles.size - last_start
+  repeats = count < last_start - above_start
+    and are_alike(pictures[above_start..last_start], pictures[last_start..])
+
+  not repeats or every i in 0..count {
+    rectangles[last_start + i].x == rectangles[above_start + i].x
+      and rectangles[last_start + i].width == rectangles[above_start + i].width
   }
 }
 
@@ -86,6 +115,11 @@ pub spec fn are_alike(above: [Picture], row: [Picture]) -> Bool {
   row.size <= above.size and every i, picture in row {
     picture.width * above[i].height == picture.height * above[i].width
   }
+}
+
+// Whether these pictures and their gaps fill the container at this height.
+spec fn fill_a_row(pictures: [Picture], height: Int, options: Options) -> Bool {
+  fill_the_room(pictures, height, room_left(pictures.size, options))
 }
 
 // Whether the pictures come within half a pixel of filling the room at this height, before their
