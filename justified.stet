@@ -6,7 +6,7 @@ must not panic
 
 import ./breaks
 import ./growing
-import ./matching
+import ./last_row
 import ./proofs/full_rows { full_rows_are_plain }
 import ./proofs/reading_rows { one_more_row }
 import ./row
@@ -156,7 +156,7 @@ pub fn layout(pictures: [Picture], options: Options) -> Layout fails GroupTooWid
     scaled = if end < pictures.size {
       row.full_row(pictures[start..end], room)
     } else {
-      matching.scale_last_row(pictures, options, rectangles, room)
+      last_row.scale_last_row(pictures, options, rectangles, room)
     }
 
     top = if start == 0 { 0 } else { bottom.checked_add(options.gap) else fail TooTall {} }

@@ -100,20 +100,30 @@ spec fn columns_line_up(
   above_start: Int,
   last_start: Int,
 ) -> Bool {
-  count = rectangles.size - last_start
-  repeats = count < last_start - above_start
-    and are_alike(pictures[above_start..last_start], pictures[last_start..])
-
-  not repeats or every i in 0..count {
+  not repeats(pictures, above_start, last_start) or every i in 0..rectangles.size - last_start {
     rectangles[last_start + i].x == rectangles[above_start + i].x
       and rectangles[last_start + i].width == rectangles[above_start + i].width
   }
 }
 
+// Whether pictures of these widths, set side by side, would stand exactly under this row's first.
+pub spec fn has_columns_of(row_above: [Rectangle], gap: Int, widths: [Int]) -> Bool {
+  widths.size <= row_above.size and every i, width in widths {
+    row_above[i].width == width and row_above[i].x == widths[..i].sum() + i * gap
+  }
+}
+
+// Whether the last row has fewer pictures than the row above, and is like the start of it.
+pub spec fn repeats(pictures: [Picture], above_start: Int, last_start: Int) -> Bool {
+  0 <= above_start <= last_start <= pictures.size
+    and pictures.size - last_start < last_start - above_start
+    and are_alike(pictures[above_start..last_start], pictures[last_start..])
+}
+
 // Whether each picture in the row has exactly the proportions of the one at its place above.
-pub spec fn are_alike(above: [Picture], row: [Picture]) -> Bool {
-  row.size <= above.size and every i, picture in row {
-    picture.width * above[i].height == picture.height * above[i].width
+pub spec fn are_alike(row_above: [Picture], row: [Picture]) -> Bool {
+  row.size <= row_above.size and every i, picture in row {
+    picture.width * row_above[i].height == picture.height * row_above[i].width
   }
 }
 

@@ -35,6 +35,13 @@ spec fn begins_next_row(before: Rectangle, next: Rectangle, options: Options) ->
     and next.y == before.y + before.height + options.gap
 }
 
+// Whether the first pictures are in justified rows, in their own shapes, and within the width.
+pub spec fn are_placed_well(pictures: [Picture], options: Options, placed: [Rectangle]) -> Bool {
+  keep_their_shapes(pictures, placed)
+    and form_justified_rows(placed, options)
+    and every place in placed { place.x + place.width <= options.width }
+}
+
 pub spec fn keep_groups(pictures: [Picture], rectangles: [Rectangle]) -> Bool {
   rectangles.size <= pictures.size and every i in 1..rectangles.size {
     if pictures[i - 1].keep_with_next { rectangles[i].y == rectangles[i - 1].y }
