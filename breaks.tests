@@ -1,7 +1,6 @@
 import random
+import ./helpers { shapes, square }
 import ./justified { Pixels, TooTall, layout, max_pixels }
-
-const square = Picture { width: 1, height: 1 }
 
 // Reads the breaks off the finished layout, so these tests also cover how it follows the plans.
 fn row_ends(pictures: [Picture], options: Options) -> List<Int> {
@@ -269,9 +268,7 @@ test "a tie is settled the same way across a long gallery" {
 // Any four of these in a run are equally wide, and one row has to have five.
 fn fours_and_a_five(repeats: Size) -> List<Picture> {
   sides: List<(Pixels, Pixels)> = [(2, 3), (3, 2), (2, 3), (4, 3)]
-  (List.filled_by(repeats * 4 + 1, at => sides[at % 4]) + [(64, 15)]).map(
-    ((width, height)) => Picture { width, height }
-  )
+  shapes(List.filled_by(repeats * 4 + 1, at => sides[at % 4]) + [(64, 15)])
 }
 
 test "a tie is settled the same way across thousands of rows whose pictures come in another order" {

@@ -1,11 +1,6 @@
 import random
-import sim
-import tasks
+import ./helpers { featured, paired, panics, shapes, square }
 import ./matching_model { with_last_row_matched }
-
-const square = Picture { width: 1, height: 1 }
-const paired = Picture { ..square, keep_with_next: true }
-const featured = Picture { ..square, is_featured: true }
 
 // Three squares fill a row of either.
 const gapped = Options { width: 620, row_height: 200, gap: 10 }
@@ -51,7 +46,7 @@ test "a gallery with no pictures yet has no rows" {
 }
 
 test "a settled row stays, though the whole gallery would be broken another way" {
-  pictures = [(3, 1), (1, 2), (3, 2), (2, 1)].map(((width, height)) => Picture { width, height })
+  pictures = shapes([(3, 1), (1, 2), (3, 2), (2, 1)])
   var gallery = GrowingGallery.new(gapless, open_rows: 1)
   growth = gallery.add(pictures[..3])
   expect growth.settled == [Rectangle { x: 0, y: 0, width: 600, height: 200 }]
@@ -169,18 +164,9 @@ test "a batch that would take the positions past 2^56 is refused" {
   expect gallery.add(squares(4)).settled.size == 3
 }
 
-fn beginning_panics(open_rows: Int) -> Bool {
-  sim.allow_panics(1)
-  _ = tasks.isolated(() => GrowingGallery.new(gapped, open_rows)) catch report {
-    return report.reason is :panic
-  }
-
-  false
-}
-
 test "less than one open row is turned away like a bad size" {
   open_rows = each(Int.min_value(), -1, 0)
-  expect OpenRows.of(open_rows) is none and beginning_panics(open_rows)
+  expect OpenRows.of(open_rows) is none and panics(() => GrowingGallery.new(gapped, open_rows))
 }
 
 test "with more open rows than it has rows, a gallery is laid out whole" {

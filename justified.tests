@@ -1,7 +1,5 @@
-import sim
-import tasks
+import ./helpers { featured, paired, panics, square }
 
-const square = Picture { width: 1, height: 1 }
 const landscape = Picture { width: 3, height: 2 }
 const portrait = Picture { width: 2, height: 3 }
 
@@ -79,8 +77,6 @@ test "a gallery is refused if it's a gap that makes it too tall to measure" {
   expect layout(slivers + [third, square], options) fails TooTall {}
 }
 
-const paired = Picture { ..square, keep_with_next: true }
-
 fn tops(pictures: [Picture], options: Options) -> List<Int> {
   layout(pictures, options).rectangles.map(rectangle => rectangle.y)
 }
@@ -121,8 +117,6 @@ test "of several groups that are too wide, the last is named" {
   expect layout(trio + [paired, paired], options) fails GroupTooWide { first: 0 }
   expect layout(trio + [paired, paired, paired], options) fails GroupTooWide { first: 3 }
 }
-
-const featured = Picture { ..square, is_featured: true }
 
 fn heights(pictures: [Picture], options: Options) -> List<Int> {
   layout(pictures, options).rectangles.map(rectangle => rectangle.height)
@@ -181,12 +175,6 @@ fn build(
 ) -> (Picture, Options) {
   picture = Picture { width: picture_width, height: picture_height }
   (picture, Options { width, row_height, gap, featured_height: Pixels(featured_height) })
-}
-
-fn panics(work: concurrent fn() -> (Picture, Options)) -> Bool {
-  sim.allow_panics(100)
-  _ = tasks.isolated(work) catch report { return report.reason is :panic }
-  false
 }
 
 test "a size that's out of range is turned away" {

@@ -1,11 +1,9 @@
 import random
+import ./helpers { featured, paired, shape, square }
 import ./justified { GroupTooWide, Layout, TooTall, layout, max_pixels }
 import ./matching_model { with_last_row_matched }
 
-const square = Picture { width: 1, height: 1 }
 const panorama = Picture { width: 3, height: 1 }
-
-fn shape(width: Pixels, height: Pixels) -> Picture { Picture { width, height } }
 
 fn matching(width: Pixels, gap: Int = 0) -> Options {
   Options { width, row_height: 200, gap, match_last_row: true }
@@ -78,7 +76,7 @@ test "pictures are alike if their proportions are, in any unit" {
 }
 
 test "a mark doesn't cost a pair its columns" {
-  pictures = [square, square, square, Picture { ..square, keep_with_next: true }, square]
+  pictures = [square, square, square, paired, square]
   expect places(layout(pictures, matching(652, gap: 10)))[3..]
     == [(0, 221, 211, 211), (221, 221, 210, 211)]
 }
@@ -114,8 +112,8 @@ test "a row above that's exactly at the row height gives its columns, unless an 
   off = Options { ..options, match_last_row: false }
   expect sizes(layout(List.filled(5, square), off))[4] == (200, 200)
 
-  featured = List.filled(4, square) + [Picture { ..square, is_featured: true }]
-  expect sizes(layout(featured, Options { ..options, featured_height: 200 }))[4] == (200, 200)
+  pictures = List.filled(4, square) + [featured]
+  expect sizes(layout(pictures, Options { ..options, featured_height: 200 }))[4] == (200, 200)
 }
 
 test "a row above is matched from four fifths to five quarters of the row height" {
@@ -151,7 +149,7 @@ test "a full last row stays full, though it would be short at the height above" 
 }
 
 test "a row isn't matched if it or the row above has a featured picture" {
-  below = layout([panorama, Picture { ..square, is_featured: true }], matching(630))
+  below = layout([panorama, featured], matching(630))
   expect sizes(below) == [(630, 210), (300, 300)] and below.is_last_row_short
 
   above = layout([Picture { ..panorama, is_featured: true }, square], matching(630))

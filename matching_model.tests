@@ -1,8 +1,9 @@
 import ./justified { Options, Picture, Rectangle }
 import ./row { last_row }
 
-// The model. Given the rectangles with the option off, it returns those with it on. It goes by the
-// ticket's words, and leaves measuring and rounding a row to `last_row`, which has its own tests.
+// The model. Given the rectangles with the option off, it returns those with it on. It goes by
+// README.md's "Matching the last row", and leaves measuring and rounding a row to `last_row`, which
+// has its own tests.
 pub fn with_last_row_matched(
   pictures: [Picture],
   options: Options,

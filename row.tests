@@ -1,6 +1,4 @@
-fn shapes(sides: [(Pixels, Pixels)]) -> List<Picture> {
-  sides.map(((width, height)) => Picture { width, height })
-}
+import ./helpers { shape, shapes }
 
 test "pictures that fit exactly aren't distorted at all" {
   expect full_row(shapes([(1, 1), (1, 1), (3, 2)]), 700)
@@ -82,14 +80,20 @@ fn expect_nearest(pictures: [Picture], room: Int, height: Int, max_height: Int =
 }
 
 type Side = Int where 1 <= it <= 40
+
+// The proportions of a generated picture, which are small enough for the model to try every width.
+data Small { width: Side, height: Side }
+
+fn Small.picture(self) -> Picture { shape(@width, @height) }
+
 type Room = Int where 20 <= it <= 3000
 
 test "no height that would fill the row is nearer the exact one" (
-  first: (Side, Side),
-  rest: List<(Side, Side)>,
+  first: Small,
+  rest: List<Small>,
   room: Room,
 ) {
-  pictures = ([first] + rest.first_items(19)).map(((width, height)) => Picture { width, height })
+  pictures = ([first] + rest.first_items(19)).map(small => small.picture())
   expect_nearest(pictures, room, full_row(pictures, room).height)
 }
 
@@ -135,16 +139,12 @@ type Target = Int where 1 <= it <= 300
 
 // Copies of a picture all round the same way, so their errors add up.
 test "a last row is full just if its exact width is within half a pixel of the edge" (
-  sides: (Side, Side),
+  repeated: Small,
   copies: Copies,
-  others: List<(Side, Side)>,
+  others: List<Small>,
   target: Target,
 ) {
-  pictures = (List.filled(copies, sides) + others.first_items(5)).map(((width, height)) => Picture {
-    width,
-    height,
-  })
-
+  pictures = (List.filled(copies, repeated) + others.first_items(5)).map(small => small.picture())
   exact = pictures.sum(picture => max(F64(picture.width * target) / F64(picture.height), 1.0))
   middle = exact.to_int_clamped(1, max_pixels)
   for room in max(middle - 2, pictures.size)..=middle + pictures.size + 1 {

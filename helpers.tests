@@ -1,0 +1,21 @@
+// The pictures and helpers that several files of tests share.
+
+import sim
+import tasks
+import ./justified { Picture, Pixels }
+
+pub const square = Picture { width: 1, height: 1 }
+pub const paired = Picture { ..square, keep_with_next: true }
+pub const featured = Picture { ..square, is_featured: true }
+
+pub fn shape(width: Pixels, height: Pixels) -> Picture { Picture { width, height } }
+
+pub fn shapes(sides: [(Pixels, Pixels)]) -> List<Picture> {
+  sides.map(((width, height)) => shape(width, height))
+}
+
+pub fn panics<T: Owned + Copy>(work: concurrent fn() -> T) -> Bool {
+  sim.allow_panics(100)
+  _ = tasks.isolated(work) catch report { return report.reason is :panic }
+  false
+}
