@@ -1,4 +1,5 @@
 import random
+import ./breaks_model { all_breaks, least_costs_from, model_cost, model_row_costs }
 import ./helpers { shapes, square }
 import ./justified { Pixels, TooTall, layout, max_pixels }
 
@@ -27,46 +28,6 @@ test "an early row strays a little to save a later one from straying a lot" {
 test "a long gallery isn't crammed into one row to save on the number of rows" {
   ends = row_ends(List.filled(1000, square), Options { width: 1000, row_height: 400 })
   expect ends.size == 334
-}
-
-// The model. It works out how far some breaks stray from README.md's words, or returns none if they
-// aren't allowed.
-fn model_row_cost(row: [Picture], options: Options, is_last: Bool) -> F64? {
-  room = options.width - (row.size - 1) * options.gap
-  if room < row.size or (not is_last and row[row.size - 1].keep_with_next) { return none }
-  height = F64(room) / row.sum(picture => F64(picture.width) / F64(picture.height))
-  var target = F64(options.row_height)
-  if row.any(picture => picture.is_featured) {
-    target = if options.featured_height is some(given) { F64(given) } else { (target * 1.5).ceil() }
-  }
-
-  if is_last and height >= target { 0.0 } else { height / target + target / height - 2.0 }
-}
-
-fn model_cost(pictures: [Picture], options: Options, ends: [Int]) -> F64? {
-  var total = 0.0, start = 0
-  for end in ends {
-    total += try model_row_cost(pictures[start..end], options, end == pictures.size)
-    start = end
-  }
-
-  total
-}
-
-// Returns every set of breaks that's allowed, with its cost.
-fn all_breaks(pictures: [Picture], options: Options) -> List<(List<Int>, F64)> {
-  var found = List<(List<Int>, F64)>()
-  for mask in 0..1 << (pictures.size - 1) {
-    var ends = List<Int>()
-    for end in 1..pictures.size {
-      if (mask >> (end - 1)) & 1 == 1 { ends.push(end) }
-    }
-
-    ends.push(pictures.size)
-    if model_cost(pictures, options, ends) is some(cost) { found.push((ends, cost)) }
-  }
-
-  found
 }
 
 fn least_cost(pictures: [Picture], options: Options) -> F64? {
@@ -116,20 +77,6 @@ test "no other breaks stray less, in any gallery" (pictures: List<Picture>, opti
   if not pictures.is_empty() { expect_least_cost(pictures.first_items(9), options) }
 }
 
-// Tries every row, however long, to check that the real search never stops too early.
-fn least_cost_by_rows(pictures: [Picture], options: Options) -> F64 {
-  var least = List.filled(pictures.size + 1, F64.infinity())
-  least[0] = 0.0
-  for end in 1..=pictures.size {
-    for start in 0..end {
-      cost = model_row_cost(pictures[start..end], options, end == pictures.size) else continue
-      least[end] = min(least[end], least[start] + cost)
-    }
-  }
-
-  least[pictures.size]
-}
-
 test "no other breaks stray less, in long galleries" {
   var rng = random.new(2)
   for _ in 0..60 {
@@ -141,7 +88,8 @@ test "no other breaks stray less, in long galleries" {
     }
 
     chosen = model_cost(pictures, options, row_ends(pictures, options)) else panic("bad breaks")
-    expect chosen <= least_cost_by_rows(pictures, options) + 1e-7
+    least = least_costs_from(model_row_costs(pictures, options), 0)
+    expect chosen <= least[pictures.size] + 1e-7
   }
 }
 
@@ -149,19 +97,12 @@ test "no other breaks stray less, in long galleries" {
 // would hide the rest.
 fn expect_every_run_is_best(pictures: [Picture], options: Options) {
   ends = choose_row_ends(pictures, options)
-  costs = List.filled_by(pictures.size + 1, end => List.filled_by(end, start => {
-    model_row_cost(pictures[start..end], options, end == pictures.size) else F64.infinity()
-  }))
-
+  costs = model_row_costs(pictures, options)
   for from in [0] + ends {
-    var least = List.filled(pictures.size + 1, F64.infinity()), chosen = 0.0, row_start = from
-    least[from] = 0.0
-    for end in from + 1..=pictures.size {
-      for start in from..end {
-        least[end] = min(least[end], least[start] + costs[end][start])
-      }
-
-      if not ends.has(end) { continue }
+    least = least_costs_from(costs, from)
+    var chosen = 0.0, row_start = from
+    for end in ends {
+      if end <= from { continue }
 
       chosen += costs[end][row_start]
       row_start = end
