@@ -2,10 +2,7 @@
 // last batches are as quick as the first.
 
 import justified { Bookmark, GrowingGallery, Options, Picture }
-
-fn check(holds: Bool, rule: Str) {
-  if not holds { panic("broken: {rule}") }
-}
+import ./support/checks { check }
 
 // A median isn't moved by the pauses of a busy machine.
 fn median(times: [Duration]) -> Duration { times.sorted()[times.size / 2] }

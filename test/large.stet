@@ -1,7 +1,9 @@
-// Lays out a million pictures as a user of the package would, and checks what a viewer would see.
+// Tries three galleries of a million pictures as a user of the package would: ordinary photos, a
+// matched last row, and a tie that runs from top to bottom.
 
 import justified { Options, Picture }
 import random
+import ./support/checks { check }
 
 const shapes: List<(Int, Int)> = [(3, 2), (3, 2), (4, 3), (16, 9), (1, 1), (2, 3), (3, 4), (9, 16)]
 
@@ -10,11 +12,14 @@ fn random_picture(edit rng: random.Rng) -> Picture {
   Picture { width, height, is_featured: rng.chance(0.02), keep_with_next: rng.chance(0.05) }
 }
 
-fn check(holds: Bool, rule: Str) {
-  if not holds { panic("broken: {rule}") }
+fn main() {
+  check_ordinary_photos()
+  check_matched_last_row()
+  check_long_tie()
 }
 
-fn main() {
+// Checks what a viewer would see.
+fn check_ordinary_photos() {
   var rng = random.new(1)
   pictures = List.filled_by(1_000_000, _ => random_picture(edit rng))
   options = Options { width: 1600, row_height: 200, gap: 8 }
@@ -41,7 +46,9 @@ fn main() {
   Console.print("{near_target} of {rows} rows are within a tenth of their target")
   check(start == pictures.size, "every picture is placed")
   check(near_target * 10 >= rows * 9, "nine rows in ten are within a tenth of their target")
+}
 
+fn check_matched_last_row() {
   // These go three to a row, with one left over.
   squares = List.filled(1_000_000, Picture { width: 1, height: 1 })
   matched = justified.layout(squares, Options {
@@ -53,14 +60,13 @@ fn main() {
 
   check(matched.is_last_row_short, "a matched last row is still short")
   check(matched.rectangles.all(place => place.height == 210), "the last row matches the rest")
+}
 
+fn check_long_tie() {
   // These go four to a row, and one row needs five. It strays the same wherever it goes.
-  repeated: List<(Int, Int)> = [(2, 3), (3, 2), (2, 3), (4, 3)]
-  sides = List.filled_by(999_997, at => repeated[at % 4]) + [(64, 15)]
-  tied = justified.layout(sides.map(((width, height)) => Picture { width, height }), Options {
-    width: 1024,
-    row_height: 240,
-  })
-
+  portrait = Picture { width: 2, height: 3 }
+  repeated = [portrait, Picture { width: 3, height: 2 }, portrait, Picture { width: 4, height: 3 }]
+  pictures = List.filled_by(999_997, at => repeated[at % 4]) + [Picture { width: 64, height: 15 }]
+  tied = justified.layout(pictures, Options { width: 1024, row_height: 240 })
   check(tied.rectangles[..999_992].all(place => place.height == 246), "the row of five comes last")
 }
