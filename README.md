@@ -1,7 +1,8 @@
 # justified
-Breaks an ordered run of pictures into rows of equal width and nearly equal height, so that a gallery of portraits, landscapes and panoramas has straight edges. You give the pictures' proportions, and get a rectangle for each.
+This package lays out a gallery of portraits, landscapes and panoramas with straight edges. You give it the pictures' proportions, in order. It breaks them into rows of equal width and nearly equal height, and gives you a rectangle for each picture.
 
-Add it to your program with `stet add DIR gallery/justified`, where DIR is this folder.
+## Laying out a gallery
+Add the package to your program with `stet add DIR gallery/justified`, where DIR is this folder. Then call `layout`.
 
 ```stet
 import gallery/justified { Options, Picture }
@@ -33,28 +34,33 @@ fn main() {
 200 x 200 at (0, 537)
 737 high, last row short: true
 ```
-demo/main.stet draws a larger gallery. To see it, run `stet build demo/main.stet -o tmp/demo && tmp/demo > tmp/gallery.svg`.
+To see a larger gallery, run `stet build demo/main.stet -o tmp/demo && tmp/demo > tmp/gallery.svg` in this folder.
 
-## What you give
 | Field | Meaning |
 |-|-|
-| `Picture.width`, `height` | Its proportions, in any unit |
-| `Picture.is_featured` | Its row aims at the featured height |
-| `Picture.keep_with_next` | It shares a row with the next picture. Several marks in a run make a larger group |
-| `Options.width` | The container's width |
-| `Options.row_height` | The height that rows aim at |
-| `Options.gap` | The space between pictures and between rows, 0 by default. There's none around the edges |
-| `Options.featured_height` | The height that a row with a featured picture aims at. It can't be below `row_height`, and by default is half as tall again, rounded up |
-| `Options.match_last_row` | Gives a short last row the height of the row above it, as described below. It's off by default |
+| `Picture.width`, `height` | These are its proportions, in any unit. |
+| `Picture.is_featured` | Its row aims at the featured height. |
+| `Picture.keep_with_next` | It shares a row with the next picture. Several marks in a run make a larger group. |
+| `Options.width` | This is the container's width. |
+| `Options.row_height` | Rows aim at this height. |
+| `Options.gap` | This space goes between pictures and between rows, but not around the edges. It's 0 by default. |
+| `Options.featured_height` | A row with a featured picture aims at this height. By default it's half as tall again as `row_height`, rounded up. |
+| `Options.match_last_row` | A short last row takes the height of the row above it. It's off by default. |
 
-Sizes are whole numbers from 1 to 2³¹ − 1, and the gap may be 0. Building a Picture or Options from anything else panics, as does a featured height below the row height. So check a size that comes from outside with `Pixels.of(n)`, or a gap with `Gap.of(n)`, which return none for a bad one, and compare the two heights yourself.
+**A bad size panics** where the Picture or Options is built. Sizes are whole numbers from 1 to 2³¹ − 1, the gap may also be 0, and the featured height can't be below the row height. Check a number from outside with `Pixels.of(n)` or `Gap.of(n)`, which return none for a bad one, and compare the two heights yourself.
 
 `layout` fails with `GroupTooWide { first }` if a group can't fit in a row even at a pixel for each picture, and with `TooTall` if the gallery's height wouldn't fit in an Int.
 
-Featuring is an aim and not a promise. Straying least comes first, so featuring a picture can leave it unchanged, or rarely shrink it. Take a square, a featured 2:3 and a 4:1, in 900 pixels at a row height of 200: featuring the 4:1 as well takes it from 200 high to 159. With `match_last_row`, featuring a picture can also shrink it by costing its row the match. In 320 pixels with a featured height of 220, a 3:4 below a 4:3 goes from 240 high to 220.
+## How the rows are chosen
+Each row is scaled until its pictures and gaps fill the container. At that exact height, it strays from its target by `height / target + target / height − 2`, so half the target is as bad as double. The package chooses the breaks that stray least over the whole gallery, so adding a picture at the end can change earlier rows. In a tie, the breaks whose earlier rows hold fewer pictures win.
+
+A last row that would have to grow to fill the container is short. It stays at its target, lines up on the left, and counts as not straying. One that's too wide shrinks like any other row, and one within half a pixel of the edge counts as full.
+
+## What's proved, in short
+It's proved that every full row is exactly the container's width, that the pictures keep their order and their proportions to within a pixel, that groups share a row, and that a short last row is never blown up to fill. Within some limits, it's also proved that no other breaks stray less. Which breaks win a tie, whether rounding picks the nearest sizes, and speed are only tested. The [full lists](#whats-proved) come after the fine print.
 
 ## Matching the last row
-A short last row stays at its target, while the rows above it are scaled to fit, so like pictures change size at the bottom. With `match_last_row`, it takes the height that the row above is drawn at.
+Since a short last row stays at its target, like pictures can change size at the bottom. With `match_last_row`, that row takes the height that the row above is drawn at, with [a few exceptions](#when-the-last-row-isnt-matched).
 
 ```stet
 import gallery/justified { Options, Picture }
@@ -72,16 +78,9 @@ fn main() {
 [210, 210, 210, 200], 420 high
 [210, 210, 210, 210], 430 high
 ```
-The row stays on the left, is still reported as short, and still counts as not straying. The gallery's height goes by its new height. No break changes, and no other rectangle.
+The row is still short, and the gallery's height goes by its new height. No break changes, and no other rectangle.
 
-Like pictures stand in columns. If a matched row has fewer pictures than the row above, and every one has exactly the proportions of the picture at its place there, each takes that picture's x and width. The unit doesn't matter, so 6000 by 4000 lines up under 3 by 2. That holds even if the row above is exactly at `row_height`. Any other matched row is rounded like any short row.
-
-The last row is left as it would be without the option if:
-- it isn't short, or there's no row above it;
-- it or the row above has a featured picture;
-- the row above is under four fifths of `row_height`, or over five quarters of it. A row exactly at either limit is matched;
-- it wouldn't be short at the new height;
-- in a growing gallery, the row above has settled, since a bookmark doesn't tell that row's height. **So the option does nothing with `open_rows: 1`.** With more, this only happens after a bookmark, while the pictures added since make just one row.
+Like pictures stand in columns. If a matched row has fewer pictures than the row above, and every one has exactly the proportions of the picture at its place there, in any unit, each takes that picture's x and width. That holds even if the row above is exactly at `row_height`. Any other matched row is rounded like any short row.
 
 ## A gallery that grows
 Calling `layout` again with more pictures can move rows that the visitor has already seen. A `GrowingGallery` takes its pictures in batches, and only moves its open rows, which are the last two. For another number, write `GrowingGallery.new(options, open_rows: 3)`.
@@ -123,18 +122,18 @@ fn main() {
 7: 200 x 200 at (410, 630), open
 830 high, last row short: false
 ```
-`add` lays out the open rows' pictures and the batch just as `layout` would, one gap below the settled rows, except that with one open row it ignores `match_last_row`. Then all but the open rows settle for good. Marks work across batches, and an empty batch changes nothing. Positions count from 0, and they and the coordinates are those of the whole gallery.
+`add` lays out the open rows' pictures and the batch just as `layout` would, one gap below the settled rows. Then all but the open rows settle for good. Marks work across batches, and an empty batch changes nothing. Positions count from 0, and they and the coordinates are those of the whole gallery.
 
 | Field | Meaning |
 |-|-|
-| `Growth.first` | The position of the first picture that the answer covers, which is the number settled before |
-| `Growth.settled` | The rectangles that have just settled. Each is given once, in order, and never moves |
-| `Growth.open` | The rectangles after those, which replace the open ones that you had. They're final if nothing more comes |
-| `Growth.height`, `is_last_row_short` | Those of the whole gallery |
+| `Growth.first` | The answer begins at this position, which is the number of pictures settled before. |
+| `Growth.settled` | These rectangles have just settled. Each is given once, in order, and never moves. |
+| `Growth.open` | These come next, and replace the open ones that you had. They're final if nothing more comes. |
+| `Growth.height`, `is_last_row_short` | These describe the whole gallery. |
 
-`add` fails as `layout` does, judged on the whole gallery, and then leaves the gallery as it was. A long run of marks can make it refuse every later batch: see "A gallery can get stuck". Less than 1 open row panics like a bad size, so check a number from outside with `OpenRows.of(n)`. A batch's time, and the memory kept, depend only on the batch and the open rows. Adding 30 squares takes about 4 µs.
+`add` fails as `layout` does, judged on the whole gallery, and then leaves the gallery as it was. A long run of marks can [make it refuse every later batch](#a-gallery-can-get-stuck). Less than 1 open row panics, so check a number from outside with `OpenRows.of(n)`. **With one open row, `match_last_row` does nothing.**
 
-**A change of width means beginning again,** with a new gallery and the first picture. So does a change to any other option. Old bookmarks are no use then, and they don't record the options, so `resume` can't tell.
+**A change of width, or of any other option, means beginning again** with a new gallery and the first picture. Old bookmarks are no use then, and `resume` can't tell, since they don't record the options.
 
 ### Bookmarks
 A server can forget its gallery between pages. A `Bookmark` is two whole numbers: how many pictures are settled, and the bottom of the last settled row. Resume from it with the same options and open rows, and add the pictures from that position on. The open pictures may come again alone or at the head of the next batch, and the rectangles are those of a gallery that was never interrupted.
@@ -177,6 +176,7 @@ bookmark (6, 410)
 ```
 A Bookmark can hold any numbers. `resume` fails with `BadBookmark` if either is negative, if just one is 0, or if the count is above 10¹⁵. Until a resumed gallery has pictures, its height is the bookmark's bottom, and its last row isn't short.
 
+## The fine print
 ### A gallery can get stuck
 **If the last picture is kept with the next, and its group has no room for one more, every later batch that has pictures is refused** with `GroupTooWide`. The batch that filled the group is accepted with no warning, since a mark on the last picture is ignored until another arrives. At 320 wide with a gap of 10, that takes 30 marked pictures in a run.
 
@@ -208,10 +208,19 @@ stuck on the group at 0
 31 open, 211 high
 ```
 
-## How the rows are chosen
-A row's exact height is the one at which its pictures and gaps fill the container. The row strays by `height / target + target / height − 2`, so half the target is as bad as double. The breaks are those with the least total over the whole gallery, which means that adding a picture at the end can change earlier rows. Totals within 10⁻⁹ of each other count as a tie, and then the breaks whose earlier rows hold fewer pictures win.
+### When the last row isn't matched
+The last row is left as it would be without `match_last_row` if:
+- it isn't short, or there's no row above it;
+- it or the row above has a featured picture;
+- the row above is under four fifths of `row_height`, or over five quarters of it. A row exactly at either limit is matched;
+- it wouldn't be short at the new height;
+- the row above has settled, since a bookmark doesn't tell that row's height. With one open row it always has. With more, this only happens after a bookmark, while the pictures added since make just one row.
 
-**There's a limit to recognizing a tie,** since each row's straying is worked out in floats, and their errors add up. Only the rows in which the two sets of breaks differ count toward it.
+### Featuring is an aim and not a promise
+Straying least comes first, so featuring a picture can leave it unchanged, or rarely shrink it. Take a square, a featured 2:3 and a 4:1, in 900 pixels at a row height of 200: featuring the 4:1 as well takes it from 200 high to 159. Featuring can also cost a last row its match. In 320 pixels with a featured height of 220, a 3:4 below a 4:3 then goes from 240 high to 220.
+
+### There's a limit to recognizing a tie
+Totals within 10⁻⁹ of each other count as a tie. But each row's straying is worked out in floats, and the errors add up over the rows in which the two sets of breaks differ.
 
 | If those rows are | Equal totals are a tie across at least |
 |-|-|
@@ -221,9 +230,10 @@ A row's exact height is the one at which its pictures and gaps fill the containe
 
 Past that, either set may win. So may either if several near ties within those rows, of under 10⁻⁹ each, add up to more than 10⁻⁹.
 
-A last row that would have to grow to fill the container stays at its target, unless it's matched to the row above. Either way it lines up on the left, and counts as not straying. If it's too wide, it shrinks to fit like any other row. One that's within half a pixel of the edge counts as full.
-
+### Speed
 The time grows with the number of pictures times the number that fit in a row at `row_height`. A million pictures at six to a row take about 0.2 s, and at 200 to a row about 2.5 s. A container so wide that 80,000 share one row takes about 25 s.
+
+In a growing gallery, a batch's time and the memory kept depend only on the batch and the open rows. Adding 30 squares takes about 4 µs.
 
 ## What's proved
 ### Every layout
@@ -247,7 +257,7 @@ The time grows with the number of pictures times the number that fit in a row at
 - In a gallery of up to ten million pictures, no other breaks stray less, by more than 10⁻⁹ for each of their rows. A row with a featured picture is measured against the featured height.
 - If a gallery of up to a million pictures can be broken so that it strays by at most 0.005 in all, then every row but the last is within a tenth of its target.
 
-Both have these limits:
+Both proofs have these limits:
 - They go by exact heights, and not by those that are drawn. A picture that would be under a pixel wide is drawn a whole pixel wide, so a row with many of those is drawn lower.
 - They don't compare with breaks that squeeze a row to under a millionth of its target, unless that row is a single picture or group.
 - Each row's straying is worked out in floats, and rounded down to a multiple of 10⁻¹⁷. rules/straying.stet has the definitions.
@@ -262,18 +272,19 @@ Both have these limits:
 
 These don't promise that a short last row gets its match, since the row above may have settled. With one open row, a batch is laid out with `match_last_row` off. With more, it's only tested that the row above is still open.
 
-## What's checked as it runs
-A size that's out of range, or a featured height below the row height, panics where the Picture or Options is built. So does less than 1 open row, where a growing gallery is begun. Tests try each field just inside and outside its limits.
-
 ## What's only tested
-- That no other breaks stray less by the formula above, worked out separately, and with squeezed rows allowed. Tests compare the breaks with every possible set for up to 10 pictures, and with a search of every possible row for 100 ordinary pictures and for 40 of any shapes and heights. No test has over a million pictures.
-- That of two sets of breaks that tie, the one with fewer pictures in earlier rows wins. It's proved for each row by itself, taking the rows after it as chosen. Tests compare galleries of over 1,200 rows with a model that has no floats, and settle one tie across a million pictures. The limits on recognizing a tie are worked out by hand.
-- That featuring a picture never lowers its row's exact height, if no other picture is featured and the picture isn't in the last row before or after.
-- That a full row's height is the whole number nearest its exact one at which the proportions can be kept, for rows of ordinary sizes. The exact height is a float, so one near 2⁵³ pixels can be further off.
-- That a short last row's widths are the nearest whole numbers, unless those would reach the edge, and that a matched row's are rounded the same way if it doesn't take the columns above it.
-- That with two or more open rows, a gallery that's grown from the top never has a short last row just below a settled one, and so always gets its match. Tests compare random galleries with a model that looks at every row.
-- That in a growing gallery too, `match_last_row` changes nothing outside a short last row. It's proved for `layout`, which each batch uses, but not for a run of batches.
-- That in a million ordinary pictures, nine rows in ten are within a tenth of their target (test/large.stet).
-- That an empty batch changes nothing, and that open pictures which come again alone after a bookmark get the same rectangles. Both rest on a gallery's last rows being laid out the same by themselves. Tests resume before every batch of random galleries, ties included, and also compare the reasons for refusals.
-- That the last batches of a million pictures are about as quick as the first (test/growing.stet).
-- That the examples above print what's shown, and that `stet add` has no warning about the package (test/add.sh).
+- Tests check that no other breaks stray less by the formula above, worked out separately and with squeezed rows allowed. They try every set of breaks for up to 10 pictures, and every row for 100 ordinary pictures and for 40 of any shapes and heights. No test has over a million pictures.
+- A tie goes to the breaks with fewer pictures in earlier rows. That's only proved for each row by itself, taking the rows after it as chosen. Tests compare galleries of over 1,200 rows with a model that has no floats, and settle one tie across a million pictures. The limits on recognizing a tie are worked out by hand.
+- Featuring a picture never lowers its row's exact height, if no other is featured and it isn't in the last row before or after.
+- In rows of ordinary sizes, a full row's height is the whole number nearest its exact one at which the proportions can be kept. The exact height is a float, so one near 2⁵³ pixels can be further off.
+- A short last row's widths are the nearest whole numbers, unless those would reach the edge or it takes the columns above it.
+- With two or more open rows, a gallery that's grown from the top never has a short last row just below a settled one, so it always gets its match.
+- Across a run of batches, `match_last_row` changes nothing outside a short last row.
+- An empty batch changes nothing, and open pictures that come again alone after a bookmark get the same rectangles. Tests resume before every batch of random galleries, ties included, and also compare the reasons for refusals.
+- A bad size, a featured height below the row height, or less than 1 open row panics. That's checked as the program runs, and tests try each limit from both sides.
+- In a million ordinary pictures, nine rows in ten are within a tenth of their target (test/large.stet).
+- The last batches of a million pictures are about as quick as the first (test/growing.stet).
+- The examples above print what's shown, and `stet add` has no warning about the package (test/add.sh).
+
+## Where things are
+The .stet files in this folder are the code that runs, beginning at justified.stet. The files in rules/ state what its claims mean, and call none of that code. Those in proofs/ only prove things. Tests are in the .tests files and in test/.
