@@ -54,7 +54,7 @@ To see a larger gallery, run `stet build demo/main.stet -o tmp/demo && tmp/demo 
 ## How the rows are chosen
 Each row is scaled until its pictures and gaps fill the container. At that exact height, it strays from its target by `height / target + target / height − 2`, so half the target is as bad as double. The package chooses the breaks that stray least over the whole gallery, so adding a picture at the end can change earlier rows. In a tie, the breaks whose earlier rows hold fewer pictures win.
 
-A last row that would have to grow to fill the container is short. It stays at its target, lines up on the left, and counts as not straying. One that's too wide shrinks like any other row, and one within half a pixel of the edge counts as full.
+A last row that would have to grow to fill the container is short. By default it stays at its target. It lines up on the left, and counts as not straying. One that's too wide shrinks like any other row, and one within half a pixel of the edge counts as full.
 
 ## What's proved, in short
 It's proved that every full row is exactly the container's width, that the pictures keep their order and their proportions to within a pixel, that groups share a row, and that a short last row is never blown up to fill. Within some limits, it's also proved that no other breaks stray less. Which breaks win a tie, whether rounding picks the nearest sizes, and speed are only tested. The [full lists](#whats-proved) come after the fine print.
@@ -78,7 +78,7 @@ fn main() {
 [210, 210, 210, 200], 420 high
 [210, 210, 210, 210], 430 high
 ```
-The row is still short, and the gallery's height goes by its new height. No break changes, and no other rectangle.
+The row stays on the left, is still reported as short, and still counts as not straying. The gallery's height goes by its new height. No break changes, and no other rectangle.
 
 Like pictures stand in columns. If a matched row has fewer pictures than the row above, and every one has exactly the proportions of the picture at its place there, in any unit, each takes that picture's x and width. That holds even if the row above is exactly at `row_height`. Any other matched row is rounded like any short row.
 

@@ -97,12 +97,9 @@ pub fn layout(pictures: [Picture], options: Options) -> Layout fails GroupTooWid
   claim if succeeds { form_justified_rows(result.rectangles, options) }
   claim if succeeds { keep_groups(pictures, result.rectangles) }
   claim if succeeds { are_inside(result.rectangles, options.width, result.height) }
-
   claim if succeeds { never_overlap(result.rectangles) }
   claim if succeeds { ends_rightly(pictures, options, result, settled: 0) }
-
   claim if succeeds { are_rows(pictures, options, row_ends(result.rectangles)) }
-
   claim if succeeds { stray_least(pictures, options, row_ends(result.rectangles)) }
 
   // These two show that `match_last_row` changes no break, and no full row.
