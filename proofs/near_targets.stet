@@ -102,12 +102,6 @@ proof fn few_grains_are_little(amount: F64) {
   require 0.0 <= amount <= 1e31 and grains(amount) <= cheap_cost
   claim amount <= cheap_straying
 
-  prove if amount >= 1.0 { amount.to_int_clamped(0) >= 1 }
-  prove if amount >= 1e7 {
-    (amount * F64(trillionths_in_one)).to_int(0) is none
-      and (amount * F64(grains_in_one)).to_int(0) is none
-  }
-
   prove amount < 1e7
 }
 
