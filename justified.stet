@@ -8,6 +8,7 @@ import ./breaks
 import ./growing
 import ./last_row
 import ./proofs/full_rows { full_rows_are_plain }
+import ./proofs/near_targets  // Nothing here uses this law, but importing it makes it ship.
 import ./proofs/reading_rows { one_more_row }
 import ./row
 import ./rules/ending { ends_rightly, last_row_is_right }
